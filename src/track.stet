@@ -1,0 +1,71 @@
+// Maps positions on the rail to items of the list. It knows nothing of sections or labels.
+import ./units { Extent, Length }
+
+// A stretch of the rail, and the items that it leads to. Its first `hold` pixels, where a label is
+// drawn, all lead to its first item. Its items are spread evenly over the rest.
+pub data Band { start: Length, length: Extent, hold: Length, first_item: Size, item_count: Size }
+
+pub fn Band.end(self) -> Int { @start + @length }
+
+pub fn Band.end_item(self) -> Int { @first_item + @item_count }
+
+pub fn Band.item_at(self, position: Int) -> Int {
+  require @start <= position < @end()
+  claim @first_item <= result <= max(@first_item, @end_item() - 1)
+  claim if position < @start + @hold { result == @first_item }
+
+  past_hold = position - @start - @hold
+  if past_hold < 0 { return @first_item }
+  @first_item + Int(i128(past_hold) * @item_count / (@length - @hold))
+}
+
+// Bands that cover the rail and the list, both in order and with nothing left out.
+pub type Track {
+  pub readonly bands: List<Band>,
+  pub readonly length: Length,
+  pub readonly item_count: Size,
+}
+  claim @length == (if @bands.last() is some(band) { band.end() } else { 0 })
+  claim @item_count == (if @bands.last() is some(band) { band.end_item() } else { 0 })
+  claim if @bands.first() is some(band) { band.start == 0 and band.first_item == 0 }
+  claim every i in 1..@bands.size {
+    @bands[i].start == @bands[i - 1].end() and @bands[i].first_item == @bands[i - 1].end_item()
+  }
+  claim every i, band in @bands {
+    every j in 0..i {
+      @bands[j].end() <= band.start and @bands[j].end_item() <= band.first_item
+    }
+  }
+
+pub fn Track.new() -> Track { Track { bands: [], length: 0, item_count: 0 } }
+
+// Adds a band below the others, for the next `item_count` items of the list.
+pub fn Track.push(edit self, length: Extent, hold: Length, item_count: Size) {
+  @bands.push(Band { start: @length, length, hold, first_item: @item_count, item_count })
+  @length += length
+  @item_count += item_count
+}
+
+// Whether every band leads to an item. A band with no items of its own, such as that of a year's
+// label, leads to the first item below it.
+pub spec fn Track.is_complete(self) -> Bool { @bands.last() is some(band) and band.item_count > 0 }
+
+// A finger can slide off either end of the rail, which leads to that end of the list.
+pub fn Track.item_at(self, position: Int) -> Int {
+  proved require @is_complete()
+  claim 0 <= result < @item_count
+  claim if position <= 0 { result == 0 }
+  claim if position >= @length { result == @item_count - 1 }
+  claim every band in @bands {
+    if band.start <= position < band.end() { result == band.item_at(position) }
+  }
+
+  if position < 0 { return 0 }
+  if position >= @length { return @item_count - 1 }
+  @bands[@bands.partition_point(band => band.end() <= position)].item_at(position)
+}
+
+pub proof fn never_runs_backward(track: Track, upper: Int, lower: Int) {
+  require track.is_complete(), upper <= lower
+  claim track.item_at(upper) <= track.item_at(lower)
+}
