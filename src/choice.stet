@@ -1,0 +1,148 @@
+// Chooses which of a group of sibling sections get a label. Each run of the others costs one dot.
+import ./spacing { Weight }
+import ./units { Length }
+
+// `label_room` includes the gap below the label.
+pub data Candidate { label_room: Size, weight: Weight }
+
+// A major label may take room from anywhere on the rail. A minor one has to fit in the share of the
+// run that it splits, so that a crowd of small sections can't squeeze a large one.
+pub type Rank = major | minor
+
+// Returns, for each candidate, whether it gets a label. If any does, the labels and dots fit in
+// `room`.
+pub fn choose_labels(
+  candidates: [Candidate],
+  room: Length,
+  dot_room: Size,
+  rank: Rank,
+) -> List<Bool> {
+  claim result.size == candidates.size
+  claim if rank is :major and candidates.sum(each => each.label_room) <= room {
+    every is_labeled in result { is_labeled }
+  }
+
+  group = Group { candidates, room, dot_room, rank, weight: candidates.sum(each => each.weight) }
+  if group.all_labels_fit() { List.filled(candidates.size, true) } else { group.thin_out() }
+}
+
+type Group { candidates: [Candidate], room: Length, dot_room: Size, rank: Rank, weight: Weight }
+
+// The candidates in `from..to`, none of which has a label yet.
+type Run { from: Int, to: Int, weight: Weight }
+
+fn Run.size(self) -> Int { @to - @from }
+
+type Selection { is_labeled: List<Bool>, spare_room: Int }
+
+fn Group.all_labels_fit(self) -> Bool {
+  match @rank {
+    :major => @candidates.sum(each => each.label_room) <= @room
+    :minor => @candidates.all(each => each.label_room <= @share_of(each.weight))
+  }
+}
+
+// Starts with one dot for everything, and keeps splitting the heaviest run with a label.
+fn Group.thin_out(self) -> List<Bool> {
+  claim result.size == @candidates.size
+
+  var selection = Selection {
+    is_labeled: List.filled(@candidates.size, false),
+    spare_room: @room - @dot_room,
+  }
+
+  first_run = match @rank {
+    :major => @label_ends(edit selection)
+    :minor => @run(0, @candidates.size)
+  }
+
+  // A label that's smaller than the dot it replaces frees room, which a run that was passed over
+  // may be able to use.
+  var runs: List<Run> = [first_run]
+  loop {
+    omitted_before = runs.sum(run => run.size())
+    runs = @split_runs(edit selection, runs)
+    if runs.sum(run => run.size()) == omitted_before { return selection.is_labeled }
+  }
+}
+
+// Returns the runs that had no room for a label when their turn came.
+fn Group.split_runs(self, edit selection: Selection, take runs: List<Run>) -> List<Run> {
+  var waiting = Heap.of(runs, is_split_sooner), passed_over = List<Run>()
+  while waiting.pop(is_split_sooner) is some(run) {
+    if @best_split(run, selection.spare_room) is some(index) {
+      @label(edit selection, run, index)
+      waiting.push(@run(run.from, index), is_split_sooner)
+      waiting.push(@run(index + 1, run.to), is_split_sooner)
+    } else if run.size() > 0 {
+      passed_over.push(run)
+    }
+  }
+
+  passed_over
+}
+
+// The first and last labels show the range of the list. Returns the run that's left.
+fn Group.label_ends(self, edit selection: Selection) -> Run {
+  var run = @run(0, @candidates.size)
+  if @cost(run, run.from) <= selection.spare_room {
+    @label(edit selection, run, run.from)
+    run = @run(run.from + 1, run.to)
+  }
+
+  if run.size() > 0 and @cost(run, run.to - 1) <= selection.spare_room {
+    @label(edit selection, run, run.to - 1)
+    run = @run(run.from, run.to - 1)
+  }
+
+  run
+}
+
+fn Group.label(self, edit selection: Selection, run: Run, index: Int) {
+  selection.is_labeled[index] = true
+  selection.spare_room -= @cost(run, index)
+}
+
+// Of the labels that fit, returns the one that leaves the least on either side of it, by the sum of
+// the squares of those weights. That favors both large sections and central ones.
+fn Group.best_split(self, run: Run, spare_room: Int) -> Int? {
+  budget = @budget(run, spare_room)
+  var best: Int? = none, best_score = F64.infinity(), above: Weight = 0
+  for index in run.from..run.to {
+    weight = @candidates[index].weight
+    score = F64(above).powi(2) + F64(run.weight - above - weight).powi(2)
+    if score < best_score and @cost(run, index) <= budget {
+      best = index
+      best_score = score
+    }
+
+    above += weight
+  }
+
+  best
+}
+
+// How much more room than its one dot a run may take up when it's split.
+fn Group.budget(self, run: Run, spare_room: Int) -> Int {
+  match @rank {
+    :major => spare_room
+    :minor => min(spare_room, max(@share_of(run.weight) - @dot_room, 0))
+  }
+}
+
+// How much more room than its one dot a run would take up with a label at `index`.
+fn Group.cost(self, run: Run, index: Int) -> Int {
+  dot_above = if index > run.from { @dot_room } else { 0 }
+  dot_below = if index < run.to - 1 { @dot_room } else { 0 }
+  dot_above + @candidates[index].label_room + dot_below - @dot_room
+}
+
+fn Group.share_of(self, weight: Weight) -> Int { Int(weight * @room / @weight) }
+
+fn Group.run(self, from: Int, to: Int) -> Run {
+  Run { from, to, weight: @candidates[from..to].sum(each => each.weight) }
+}
+
+fn is_split_sooner(a: Run, b: Run) -> Bool {
+  a.weight > b.weight or (a.weight == b.weight and a.from < b.from)
+}
