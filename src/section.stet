@@ -11,3 +11,25 @@ pub type Section {
 pub fn Section.new(take name: Text, label_size: Extent, item_count: Size) -> Section {
   Section { name, label_size, item_count }
 }
+
+pub data TooManyItems {}
+
+TooManyItems is Shown {
+  fn text(self) -> Text {
+    "the sections have more than 2^56 items, which is the most that a list can"
+  }
+}
+
+pub spec fn items_in(sections: [Section]) -> Int { sections.sum(section => section.item_count) }
+
+pub fn count_items(sections: [Section]) -> Size fails TooManyItems {
+  claim fails == (items_in(sections) > 1 << 56)
+  claim if succeeds { result == items_in(sections) }
+
+  var total: Size = 0
+  for section in sections {
+    total = Size.of(total + section.item_count) else fail TooManyItems {}
+  }
+
+  total
+}

@@ -1,0 +1,67 @@
+import indexrail { Rail, Section, Style, TooManyItems, lay_out }
+
+fn rail_of(sections: [Section], length: Int, proportional_percent: Int) -> Rail {
+  lay_out(sections, length, Style { proportional_percent, dot_size: 4, gap: 2 })
+    else panic("there are items")
+}
+
+fn picture(rail: Rail) -> Text {
+  rail.marks
+    .map(mark => match mark.kind {
+      :label(name) => "{name}@{mark.start}"
+      :dot => "•@{mark.start}"
+    })
+    .join(" ")
+}
+
+fn letters(item_counts: [Size]) -> List<Section> {
+  List.filled_by(item_counts.size, i => Section("{Char('A' + u8(i))}", 10, item_counts[i]))
+}
+
+test "the blend moves the labels" {
+  sections = letters([10, 70, 20])
+  expect picture(rail_of(sections, 600, 0)) == "A@0 B@200 C@400"
+  expect picture(rail_of(sections, 600, 50)) == "A@0 B@130 C@440"
+  expect picture(rail_of(sections, 600, 100)) == "A@0 B@60 C@480"
+}
+
+test "a section of one item can be touched beside one of a billion" {
+  rail = rail_of(letters([1, 1_000_000_000, 1]), 134, 100)
+  expect picture(rail) == "A@0 B@12 C@122"
+  expect [9, 12, 21, 72, 122].map(at => rail.item_at(at)) == [0, 1, 1, 500_000_001, 1_000_000_001]
+  expect rail.position_of(500_000_001) == 72
+  expect rail.position_of(1_000_000_000) == 121
+}
+
+test "a dot is centered in its run, and a finger scrolls through the run" {
+  rail = rail_of(letters([5, 4, 4, 5]), 32, 0)
+  expect picture(rail) == "A@0 •@13 D@20"
+  expect List.filled_by(9, at => rail.item_at(12 + at)) == [5, 6, 7, 8, 9, 10, 11, 12, 13]
+}
+
+test "an empty section has no mark" {
+  expect picture(rail_of(letters([0, 3, 0, 3, 0]), 100, 0)) == "B@0 D@50"
+}
+
+test "a rail that's too short for any mark still scrolls" {
+  rail = rail_of(letters([50, 50]), 5, 50)
+  expect rail.marks.is_empty()
+  expect List.filled_by(6, at => rail.item_at(at)) == [0, 20, 40, 60, 80, 99]
+}
+
+test "there's no rail without items or length" {
+  expect lay_out([], 100) is none
+  expect lay_out(letters([0, 0]), 100) is none
+  expect lay_out(letters([5]), 0) is none
+}
+
+test "an item that isn't in the list has no position" {
+  expect rail_of(letters([5]), 100, 50).position_of(each(Int.min_value(), -1, 5, Int.max_value()))
+    is none
+}
+
+test "the largest list fits the longest rail, and one more item is refused" {
+  rail = rail_of(letters([1, (1 << 56) - 2, 1]), 0x7fff_ffff, each(0, 50, 100))
+  expect rail.marks.map(mark => rail.item_at(mark.start)) == [0, 1, (1 << 56) - 1]
+  expect lay_out(letters([1 << 56, 1]), 100) fails TooManyItems {}
+}
