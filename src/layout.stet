@@ -27,7 +27,7 @@ pub data Layout { marks: List<Mark>, track: Track }
 pub fn Layout.new(sections: [Section], item_count: Size, length: Extent, style: Style) -> Layout {
   var layout = Layout { marks: [], track: Track.new() }
   if plan_group(sections, length, style, :major) is some(plan) {
-    layout.add_group(sections, plan, style)
+    layout.add_group(sections, [], plan, style)
   } else {
     layout.track.push(length, 0, item_count)  // A rail that's too short for a mark still scrolls.
   }
@@ -35,18 +35,20 @@ pub fn Layout.new(sections: [Section], item_count: Size, length: Extent, style: 
   layout
 }
 
-fn Layout.add_group(edit self, sections: [Section], plan: Plan, style: Style) {
+fn Layout.add_group(edit self, sections: [Section], parent: [Size], plan: Plan, style: Style) {
   for at, slot in plan.slots {
-    path: List<Size> = [slot.index]
+    path = parent + [slot.index]
     if slot.is_labeled {
-      @add_label(sections[slot.index], path, plan.lengths[at])
+      @add_section(sections[slot.index], path, plan.lengths[at], style)
     } else {
       @add_dot(slot.item_count, path, plan.lengths[at], style)
     }
   }
 }
 
-fn Layout.add_label(edit self, section: Section, path: [Size], length: Extent) {
+// A section's children divide the room below its label, so they can't move any label above them in
+// rank.
+fn Layout.add_section(edit self, section: Section, path: [Size], length: Extent, style: Style) {
   @marks.push(Mark {
     kind: :label(section.name),
     path,
@@ -56,7 +58,13 @@ fn Layout.add_label(edit self, section: Section, path: [Size], length: Extent) {
     item_count: section.item_count,
   })
 
-  @track.push(length, section.label_size, section.item_count)
+  label_room = section.label_size + style.gap
+  if plan_group(section.children, length - label_room, style, :minor) is some(plan) {
+    @track.push(label_room, section.label_size, 0)
+    @add_group(section.children, path, plan, style)
+  } else {
+    @track.push(length, section.label_size, section.item_count)
+  }
 }
 
 // A dot is centered in its band, and doesn't hold the list still as a label does.

@@ -5,11 +5,19 @@ pub type Section {
   pub readonly name: Text,
   pub readonly label_size: Extent,  // How much of the rail's length its label covers.
   pub readonly item_count: Size,
+  pub readonly children: List<Section>,
 }
+  claim @children.is_empty() or @item_count == items_in(@children)
 
 // A section that holds items, such as a letter or a month.
 pub fn Section.new(take name: Text, label_size: Extent, item_count: Size) -> Section {
-  Section { name, label_size, item_count }
+  Section { name, label_size, item_count, children: [] }
+}
+
+// A section that holds other sections, such as a year. Its items are theirs.
+pub fn Section.group(take name: Text, label_size: Extent, take children: List<Section>) -> Section
+    fails TooManyItems {
+  Section { name, label_size, item_count: count_items(children), children }
 }
 
 pub data TooManyItems {}

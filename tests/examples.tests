@@ -65,3 +65,36 @@ test "the largest list fits the longest rail, and one more item is refused" {
   expect rail.marks.map(mark => rail.item_at(mark.start)) == [0, 1, (1 << 56) - 1]
   expect lay_out(letters([1 << 56, 1]), 100) fails TooManyItems {}
 }
+
+fn two_years() -> List<Section> {
+  [Section.group("2025", 20, letters([10, 10, 10])), Section.group("2026", 20, letters([1, 68, 1]))]
+}
+
+test "as the rail shrinks, minor labels go first, then their dots, and then major labels" {
+  expect picture(rail_of(two_years(), 116, 0)) == "2025@0 A@22 B@34 C@46 2026@58 A@80 B@92 C@104"
+  expect picture(rail_of(two_years(), 92, 0)) == "2025@0 •@22 B@28 •@40 2026@46 •@68 B@74 •@86"
+  expect picture(rail_of(two_years(), 56, 0)) == "2025@0 •@22 2026@28 •@50"
+  expect picture(rail_of(two_years(), 44, 0)) == "2025@0 2026@22"
+  expect picture(rail_of(two_years(), 43, 0)) == "2025@0 •@29"
+}
+
+test "a large month keeps its room, and its small neighbors become dots" {
+  expect picture(rail_of(two_years(), 200, 100)) == "2025@0 A@22 B@34 C@47 2026@60 •@82 B@88 •@194"
+}
+
+test "a year and its first month lead to the same item, whose thumb is at the year" {
+  rail = rail_of(two_years(), 116, 0)
+  expect rail.item_at(each(58..90)) == 30
+  expect rail.position_of(30) == 58
+}
+
+test "sections nest to any depth" {
+  month = Section.group("May", 10, letters([0, 2, 3]))
+  rail = rail_of([Section("Undated", 10, 7), Section.group("2026", 10, [month])], 96, 0)
+  expect picture(rail) == "Undated@0 2026@48 May@60 B@72 C@84"
+  expect rail.marks[4].path == [1, 0, 2] and rail.item_at(84) == 9
+}
+
+test "a group with too many items is refused" {
+  expect Section.group("all", 10, letters([1 << 56, 1])) fails TooManyItems {}
+}
