@@ -1,0 +1,73 @@
+// Generated lists of up to three levels, and a plain account of where their sections begin.
+import indexrail { Percent, Rail, Section, Style, lay_out }
+
+pub type MarkSize = Int where 1 <= it <= 24
+pub type Gap = Int where 0 <= it <= 6
+pub type RailLength = Int where 1 <= it <= 500
+pub type Magnitude = Int where 0 <= it <= 9
+
+// Counts range from 0 to billions, so that siblings differ enormously.
+pub data Leaf { label_size: MarkSize, count: u8, magnitude: Magnitude }
+
+// A node with no children is just its leaf.
+pub data Month { leaf: Leaf, days: List<Leaf> } where days.size <= 6
+pub data Year { leaf: Leaf, months: List<Month> } where months.size <= 12
+
+pub data Case {
+  years: List<Year>,
+  length: RailLength,
+  percent: Percent,
+  dot_size: MarkSize,
+  gap: Gap,
+}
+
+fn Leaf.item_count(self) -> Int { Int(@count) * 10.pow(@magnitude) }
+
+fn Leaf.section(self, name: Str, take children: List<Section>) -> Section {
+  if children.is_empty() { return Section(name, @label_size, @item_count()) }
+  Section.group(name, @label_size, children)
+}
+
+// Each section is named after its path.
+pub fn Case.sections(self) -> List<Section> {
+  List.filled_by(@years.size, y => {
+    year = @years[y]
+    months = List.filled_by(year.months.size, m => {
+      month = year.months[m]
+      days = List.filled_by(month.days.size, d => month.days[d].section("{y}/{m}/{d}", []))
+      month.leaf.section("{y}/{m}", days)
+    })
+
+    year.leaf.section("{y}", months)
+  })
+}
+
+pub fn Case.style(self) -> Style {
+  Style { proportional_percent: @percent, dot_size: @dot_size, gap: @gap }
+}
+
+pub fn Case.rail(self) -> Rail? { lay_out(@sections(), @length, @style()) }
+
+pub data Entry { path: List<Size>, label_size: Int, own_items: Int }
+
+// Lists every section in the list's order, without asking the package anything.
+pub fn Case.outline(self) -> List<Entry> {
+  var entries = List<Entry>()
+  for y, year in @years {
+    entries.push(year.leaf.entry([y], year.months.size))
+    for m, month in year.months {
+      entries.push(month.leaf.entry([y, m], month.days.size))
+      for d, day in month.days { entries.push(day.entry([y, m, d], 0)) }
+    }
+  }
+
+  entries
+}
+
+fn Leaf.entry(self, path: [Size], child_count: Int) -> Entry {
+  Entry {
+    path,
+    label_size: @label_size,
+    own_items: if child_count == 0 { @item_count() } else { 0 },
+  }
+}
