@@ -6,6 +6,7 @@
 
 pub module
 
+import ./src/drag
 import ./src/layout { Layout }
 import ./src/section { count_items }
 import ./src/slots
@@ -22,6 +23,8 @@ pub type TooManyItems = section.TooManyItems
 pub type Style = slots.Style
 pub type Mark = layout.Mark
 pub type MarkKind = layout.MarkKind
+pub type Drag = drag.Drag
+pub type FineControl = drag.FineControl
 
 pub type Rail {
   pub readonly marks: List<Mark>,  // From top to bottom.
@@ -50,4 +53,9 @@ pub fn Rail.item_at(self, position: Int) -> Int { @track.item_at(position) }
 // one before it.
 pub fn Rail.position_of(self, item: Int) -> Int? {
   if 0 <= item < @item_count() { @track.position_of(item) } else { none }
+}
+
+// Starts following a finger that has touched the rail. Pass each later touch event to `move_to`.
+pub fn Rail.start_drag(self, position: Int, control: FineControl = FineControl {}) -> Drag {
+  drag.start(@track, position, control)
 }

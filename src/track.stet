@@ -111,3 +111,10 @@ fn Track.first_position_past(self, item: Int) -> Int {
 
   low
 }
+
+pub fn Track.band_of(self, item: Int) -> Band {
+  require 0 <= item < @item_count
+  claim result.first_item <= item < result.end_item() <= @item_count
+
+  @bands[@bands.partition_point(band => band.end_item() <= item)]
+}

@@ -1,0 +1,129 @@
+// Follows a finger. On the rail, the list goes to where the finger points. Away from it, the list
+// moves by how far the finger has, and the farther away, the more slowly.
+import ./track { Band, Track }
+import ./units { Extent, Length }
+
+// Distances are measured sideways from the rail.
+pub data FineControl {
+  // Up to this distance, a finger counts as on the rail.
+  near: Length = 40,
+  // From this distance on, control is at its finest.
+  far: Length = 240,
+  // At the finest, a finger has to travel at least this far for each item.
+  item_travel: Extent = 8,
+} where near < far
+
+// Slow moves add up, because items are divided into steps. There are enough that one item in a band
+// as long as the longest rail still has a speed above 0.
+const steps_per_item: i128 = 1 << 40
+
+// It keeps its own copy of the track, so that it can be stored between touch events.
+pub type Drag { track: Track, control: FineControl, position: Int, step: i128 }
+  claim @track.is_complete() and 0 <= @step < steps_per_item * @track.item_count
+
+pub fn start(take track: Track, position: Int, control: FineControl) -> Drag {
+  proved require track.is_complete()
+  claim result.item() == track.item_at(position)
+
+  Drag { step: middle_step(track.item_at(position)), track, control, position }
+}
+
+// The item that the list should show.
+pub fn Drag.item(self) -> Int {
+  claim 0 <= result < @track.item_count
+
+  Int(@step / steps_per_item)
+}
+
+// Moves the finger to `position` along the rail, at `distance` to either side of it, and returns
+// the item that the list should show.
+pub fn Drag.move_to(edit self, position: Int, distance: Int) -> Int {
+  claim result == @item() and @position == position
+  claim identical(@track, old @track) and @control == old @control
+  claim if position >= old @position { result >= (old self).item() }
+  claim if position <= old @position { result <= (old self).item() }
+
+  // A finger that has stayed on the rail gets just what a touch there would.
+  claim if -@control.near <= distance <= @control.near
+      and (old self).item() == @track.item_at(old @position) {
+    result == @track.item_at(position)
+  }
+
+  travel = i128(position) - @position
+  beyond_near = i128(distance).abs() - @control.near
+  if beyond_near <= 0 {
+    // After fine control, the finger may have to catch up with the list before it moves it again.
+    target = @track.item_at(position)
+    if (target - @item()).sign() == travel.sign() { @step = middle_step(target) }
+  } else {
+    @scrub(travel, beyond_near)
+  }
+
+  @position = position
+  @item()
+}
+
+// Each band has its own speed. A pixel that crosses into the next band stops there, or one pixel
+// of a huge section could skip all of a small one.
+fn Drag.scrub(edit self, travel: i128, beyond_near: i128) {
+  require beyond_near > 0
+  claim if travel >= 0 { @step >= old @step }
+  claim if travel <= 0 { @step <= old @step }
+
+  var pixels_left = travel.abs()
+  while pixels_left > 0 {
+    band = @track.band_of(@item())
+    exit = if travel > 0 { @step_below(band) } else { step_above(band) }
+    if exit == @step { return }  // That's an end of the list.
+
+    speed = @control.speed(band, beyond_near)
+    pixels_to_exit = ((exit - @step).abs() + speed - 1) / speed
+    if pixels_left < pixels_to_exit {
+      @step += travel.sign() * pixels_left * speed
+      return
+    }
+
+    @step = exit
+    pixels_left -= pixels_to_exit
+  }
+}
+
+fn Drag.step_below(self, band: Band) -> i128 {
+  min(steps_per_item * band.end_item(), steps_per_item * @track.item_count - 1)
+}
+
+fn step_above(band: Band) -> i128 { max(steps_per_item * band.first_item - 1, 0) }
+
+// Starting in the middle of an item keeps a slight tremor from leaving it.
+fn middle_step(item: Int) -> i128 { steps_per_item * item + steps_per_item / 2 }
+
+// Returns the steps that one pixel moves in a band. It halves at even intervals from `near` to
+// `far`, as many times as that band needs to get from its speed on the rail down to single items.
+fn FineControl.speed(self, band: Band, beyond_near: i128) -> i128 {
+  require band.item_count > 0, beyond_near > 0
+  claim 0 < result <= steps_per_item * band.item_count / band.length / 2
+  claim if beyond_near >= @far - @near { result * @item_travel <= steps_per_item }
+
+  fastest = steps_per_item * band.item_count / band.length / 2
+  slowest = min(fastest, steps_per_item / @item_travel)
+  if beyond_near >= @far - @near { return slowest }
+
+  var speed = fastest
+  for _ in 0..Int(beyond_near * halvings_between(fastest, slowest) / (@far - @near)) {
+    speed = max(speed / 2, slowest)
+  }
+
+  speed
+}
+
+fn halvings_between(fastest: i128, slowest: i128) -> Int {
+  require slowest > 0
+
+  var speed = fastest, halvings = 0
+  while speed > slowest {
+    speed /= 2
+    halvings += 1
+  }
+
+  halvings
+}

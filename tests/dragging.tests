@@ -1,0 +1,110 @@
+import indexrail { FineControl, Rail, Section, Style, lay_out }
+import ./generated { Case }
+
+// Its labels are at 0, 100 and 200.
+fn lopsided_rail() -> Rail {
+  sections = [Section("A", 10, 5), Section("B", 10, 1_000_000_000), Section("C", 10, 5)]
+  lay_out(sections, 300, Style { proportional_percent: 0 }) else panic("there are items")
+}
+
+test "far from the rail, 8 pixels move one item of a billion" {
+  var drag = lopsided_rail().start_drag(155)
+  expect drag.item() == 500_000_005
+  expect drag.move_to(158, 240) == 500_000_005
+  expect drag.move_to(163, 240) == 500_000_006
+  expect drag.move_to(235, -1000) == 500_000_015
+  expect drag.move_to(147, 240) == 500_000_004
+}
+
+test "the same move covers fewer items the farther out it's made" {
+  rail = lopsided_rail()
+  covered = List.filled_by(300, distance => {
+    var drag = rail.start_drag(120)
+    drag.move_to(136, distance) - rail.item_at(120)
+  })
+
+  expect covered.reversed().is_sorted()
+  expect [40, 41, 140, 239, 240].map(at => covered[at]) == [177_777_777, 80_000_000, 9766, 2, 2]
+}
+
+test "a fast scrub slows down as it enters a small section" {
+  var down = lopsided_rail().start_drag(199), up = lopsided_rail().start_drag(111)
+  expect down.move_to(210, 41) == 1_000_000_005
+  expect up.move_to(100, 41) == 4
+}
+
+test "back on the rail, the list waits for the finger to catch up" {
+  var drag = lopsided_rail().start_drag(155)
+  expect drag.move_to(75, 240) == 499_999_995
+  expect drag.move_to(75, 0) == 499_999_995
+  expect drag.move_to(105, 0) == 499_999_995
+  expect drag.move_to(205, 0) == 1_000_000_005
+  expect drag.move_to(105, 0) == 5
+}
+
+test "the wildest moves on the largest rails stop at the ends of the list" {
+  item_count = each(1, 1 << 56)
+  rail = lay_out([Section("A", 1, item_count)], each(1, 0x7fff_ffff)) else panic("there are items")
+  distance = each(Int.min_value(), 0, 41, 200, Int.max_value())
+  var drag = rail.start_drag(Int.min_value())
+  expect drag.move_to(Int.max_value(), distance) == item_count - 1
+  expect drag.move_to(Int.min_value(), distance) == 0
+}
+
+type Coordinate = Int where -50 <= it <= 550
+type Distance = Int where -300 <= it <= 300
+
+test "the list never moves against the finger" (
+  case: Case,
+  start: Coordinate,
+  moves: List<(i8, Distance)>,
+) {
+  rail = case.rail() else return
+  var drag = rail.start_drag(start), position = Int(start)
+  for (travel, distance) in moves {
+    before = drag.item()
+    position += travel
+    after = drag.move_to(position, distance)
+    expect after == before or (after - before).sign() == Int(travel).sign()
+    expect 0 <= after < rail.item_count()
+  }
+}
+
+test "a finger that stays near the rail gets what a touch would" (
+  case: Case,
+  positions: List<Coordinate>,
+) {
+  rail = case.rail() else return
+  var drag = rail.start_drag(0)
+  for position in positions { expect drag.move_to(position, 40) == rail.item_at(position) }
+}
+
+test "a scrub doesn't depend on how many events it comes in" (
+  case: Case,
+  start: Coordinate,
+  travel: i8,
+  distance: Distance,
+) {
+  rail = case.rail() else return
+  var at_once = rail.start_drag(start), by_pixels = rail.start_drag(start)
+  for pixels in 1..=Int(travel).abs() {
+    _ = by_pixels.move_to(start + pixels * Int(travel).sign(), distance)
+  }
+
+  expect at_once.move_to(start + travel, distance) == by_pixels.item()
+}
+
+test "at its finest, a scrub visits every item in turn, both ways" (
+  item_counts: List<u8>,
+  length: u8,
+) {
+  rail = lay_out(item_counts.map(count => Section("x", 10, count)), length) else return
+  var drag = rail.start_drag(0, FineControl { item_travel: 1 }), position = 0
+  for (direction, goal) in [(1, rail.item_count() - 1), (-1, 0)] {
+    while drag.item() != goal {
+      before = drag.item()
+      position += direction
+      expect (drag.move_to(position, 240) - before).abs() <= 1
+    }
+  }
+}
