@@ -8,7 +8,7 @@ pub module
 
 import ./src/drag
 import ./src/layout { Layout }
-import ./src/section { count_items }
+import ./src/section { count_items, items_in }
 import ./src/slots
 import ./src/track { Track }
 import ./src/units
@@ -30,10 +30,20 @@ pub type Rail {
   pub readonly marks: List<Mark>,  // From top to bottom.
   track: Track,
 }
+  claim @track.is_complete()
 
 // Returns none if there's no rail to show, because the list has no items or the length is 0.
 pub fn lay_out(sections: [Section], length: Length, style: Style = Style {}) -> Rail?
     fails TooManyItems {
+  claim fails == (items_in(sections) > 1 << 56)
+  claim if succeeds { (result is none) == (items_in(sections) == 0 or length == 0) }
+  claim if succeeds and result is some(rail) {
+    rail.length() == length
+      and rail.item_count() == items_in(sections)
+      and rail.keeps_marks_apart(style.gap)
+      and rail.leads_where_marks_say()
+  }
+
   item_count = count_items(sections)
   if item_count == 0 or length == 0 { return none }
   Layout { marks, track } = Layout.new(sections, item_count, length, style)
@@ -58,4 +68,24 @@ pub fn Rail.position_of(self, item: Int) -> Int? {
 // Starts following a finger that has touched the rail. Pass each later touch event to `move_to`.
 pub fn Rail.start_drag(self, position: Int, control: FineControl = FineControl {}) -> Drag {
   drag.start(@track, position, control)
+}
+
+// Every mark is on the rail, with at least `gap` clear below it.
+pub spec fn Rail.keeps_marks_apart(self, gap: Int) -> Bool {
+  every at, mark in @marks {
+    mark.start + mark.size + gap <= @length()
+      and every above in 0..at { @marks[above].start + @marks[above].size + gap <= mark.start }
+  }
+}
+
+// All of a label leads to its first item, and all of a dot leads into its run.
+pub spec fn Rail.leads_where_marks_say(self) -> Bool {
+  every mark in @marks {
+    every position in mark.start..mark.start + mark.size {
+      match mark.kind {
+        :label(_) => @item_at(position) == mark.first_item
+        :dot => mark.first_item <= @item_at(position) < mark.first_item + mark.item_count
+      }
+    }
+  }
 }

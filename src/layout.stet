@@ -1,7 +1,7 @@
 // Walks down the sections, turning each group's plan into marks and the bands that they sit in.
-import ./section { Section }
-import ./slots { Plan, Style, plan_group }
-import ./track { Track }
+import ./section { Section, items_in }
+import ./slots { Plan, Style, covers, plan_group }
+import ./track { Band, Track }
 import ./units { Extent, Length }
 
 // A label has its section's name. A dot stands in for a run of sibling sections that have no label.
@@ -25,6 +25,12 @@ pub fn Mark.end(self) -> Int { @start + @size }
 pub data Layout { marks: List<Mark>, track: Track }
 
 pub fn Layout.new(sections: [Section], item_count: Size, length: Extent, style: Style) -> Layout {
+  proved require item_count == items_in(sections) and item_count > 0
+  claim result.track.is_complete()
+    and result.track.length == length
+    and result.track.item_count == item_count
+  claim result.marks.is_empty() or result.is_aligned(style)
+
   var layout = Layout { marks: [], track: Track.new() }
   if plan_group(sections, length, style, :major) is some(plan) {
     layout.add_group(sections, [], plan, style)
@@ -36,7 +42,16 @@ pub fn Layout.new(sections: [Section], item_count: Size, length: Extent, style: 
 }
 
 fn Layout.add_group(edit self, sections: [Section], parent: [Size], plan: Plan, style: Style) {
+  proved require @is_aligned(style)
+  proved require plan.fills(plan.lengths.sum(), style) and covers(plan.slots, sections, style)
+  claim @is_aligned(style) and @has_grown(old self, plan.lengths.sum(), items_in(sections))
+
   for at, slot in plan.slots {
+    invariant @is_aligned(style) and (at == 0 or @track.is_complete())
+    invariant @track.length == old @track.length + plan.lengths[..at].sum()
+    invariant @track.item_count
+      == old @track.item_count + plan.slots[..at].sum(each => each.item_count)
+
     path = parent + [slot.index]
     if slot.is_labeled {
       @add_section(sections[slot.index], path, plan.lengths[at], style)
@@ -49,6 +64,11 @@ fn Layout.add_group(edit self, sections: [Section], parent: [Size], plan: Plan, 
 // A section's children divide the room below its label, so they can't move any label above them in
 // rank.
 fn Layout.add_section(edit self, section: Section, path: [Size], length: Extent, style: Style) {
+  proved require @is_aligned(style)
+    and section.item_count > 0
+    and length >= section.label_size + style.gap
+  claim @is_aligned(style) and @has_grown(old self, length, section.item_count)
+
   @marks.push(Mark {
     kind: :label(section.name),
     path,
@@ -69,6 +89,9 @@ fn Layout.add_section(edit self, section: Section, path: [Size], length: Extent,
 
 // A dot is centered in its band, and doesn't hold the list still as a label does.
 fn Layout.add_dot(edit self, item_count: Size, path: [Size], length: Extent, style: Style) {
+  proved require @is_aligned(style) and item_count > 0 and length >= style.dot_size + style.gap
+  claim @is_aligned(style) and @has_grown(old self, length, item_count)
+
   @marks.push(Mark {
     kind: :dot,
     path,
@@ -79,4 +102,25 @@ fn Layout.add_dot(edit self, item_count: Size, path: [Size], length: Extent, sty
   })
 
   @track.push(length, 0, item_count)
+}
+
+pub spec fn Layout.is_aligned(self, style: Style) -> Bool {
+  @marks.size == @track.bands.size
+    and every at, mark in @marks { lies_in(mark, @track.bands[at], style) }
+}
+
+spec fn lies_in(mark: Mark, band: Band, style: Style) -> Bool {
+  band.start <= mark.start
+    and mark.end() + style.gap <= band.end()
+    and mark.first_item == band.first_item
+    and match mark.kind {
+      :label(_) => mark.end() <= band.start + band.hold
+      :dot => mark.item_count == band.item_count and mark.item_count > 0
+    }
+}
+
+spec fn Layout.has_grown(self, before: Layout, length: Int, item_count: Int) -> Bool {
+  @track.is_complete()
+    and @track.length == before.track.length + length
+    and @track.item_count == before.track.item_count + item_count
 }

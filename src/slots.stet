@@ -1,6 +1,6 @@
 // Plans one group of sibling sections: which marks it gets, and how much of the rail each one has.
 import ./choice { Candidate, Rank, choose_labels }
-import ./section { Section }
+import ./section { Section, items_in }
 import ./spacing { Demand, Percent, Weight, blended_weights, share_out }
 import ./units { Extent, Length }
 
@@ -20,6 +20,10 @@ pub data Plan { slots: List<Slot>, lengths: List<Int> }
 
 // Returns none if there are no items, or if not even a dot fits.
 pub fn plan_group(sections: [Section], room: Length, style: Style, rank: Rank) -> Plan? {
+  claim if result is some(plan) {
+    plan.fills(room, style) and covers(plan.slots, sections, style)
+  }
+
   slots = choose_slots(sections, room, style, rank)
   demands = slots.map(slot => Demand { minimum: slot.mark_size + style.gap, weight: slot.weight })
   if demands.is_empty() or demands.sum(demand => demand.minimum) > room { return none }
@@ -28,11 +32,19 @@ pub fn plan_group(sections: [Section], room: Length, style: Style, rank: Rank) -
 
 // An empty section has no first item for a touch to land on, so it gets no mark and no room.
 fn choose_slots(sections: [Section], room: Length, style: Style, rank: Rank) -> List<Slot> {
+  claim covers(result, sections, style)
+
   candidates = candidates_among(sections, style)
   has_label = choose_labels(candidates, room, style.dot_size + style.gap, rank)
 
   var slots = List<Slot>(), next_candidate = 0
   for index, section in sections {
+    invariant slots.sum(slot => slot.item_count) == items_in(sections[..index])
+    invariant every slot in slots { slot.matches(sections, style) }
+    invariant every at, slot in slots {
+      slots[..at].sum(each => each.item_count) == items_in(sections[..slot.index])
+    }
+
     if section.item_count == 0 { continue }
     is_labeled = has_label[next_candidate]
     weight = candidates[next_candidate].weight
@@ -61,4 +73,30 @@ fn candidates_among(sections: [Section], style: Style) -> List<Candidate> {
 
   weights = blended_weights(item_counts, style.proportional_percent)
   List.filled_by(weights.size, i => Candidate { label_room: label_rooms[i], weight: weights[i] })
+}
+
+// The slots use up the room exactly, and each has enough for its mark.
+pub spec fn Plan.fills(self, room: Int, style: Style) -> Bool {
+  @slots.size > 0
+    and @lengths.size == @slots.size
+    and @lengths.sum() == room
+    and every at, slot in @slots { @lengths[at] >= slot.mark_size + style.gap }
+}
+
+// The slots hold all of the sections' items, and each begins where its first section does.
+pub spec fn covers(slots: [Slot], sections: [Section], style: Style) -> Bool {
+  slots.sum(slot => slot.item_count) == items_in(sections) and every at, slot in slots {
+    slot.matches(sections, style)
+      and slots[..at].sum(each => each.item_count) == items_in(sections[..slot.index])
+  }
+}
+
+pub spec fn Slot.matches(self, sections: [Section], style: Style) -> Bool {
+  section = sections.get(@index) else return false
+  @item_count > 0
+    and if @is_labeled {
+      @mark_size == section.label_size and @item_count == section.item_count
+    } else {
+      @mark_size == style.dot_size
+    }
 }

@@ -41,6 +41,11 @@ pub fn Track.new() -> Track { Track { bands: [], length: 0, item_count: 0 } }
 
 // Adds a band below the others, for the next `item_count` items of the list.
 pub fn Track.push(edit self, length: Extent, hold: Length, item_count: Size) {
+  claim @length == old @length + length and @item_count == old @item_count + item_count
+  claim @bands
+    == old @bands
+      + [Band { start: old @length, length, hold, first_item: old @item_count, item_count }]
+
   @bands.push(Band { start: @length, length, hold, first_item: @item_count, item_count })
   @length += length
   @item_count += item_count
