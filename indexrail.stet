@@ -7,7 +7,7 @@
 pub module
 
 import ./src/drag
-import ./src/layout { Layout }
+import ./src/layout { Layout, are_true_to }
 import ./src/section { count_items, items_in }
 import ./src/slots
 import ./src/track { Track }
@@ -42,11 +42,12 @@ pub fn lay_out(sections: [Section], length: Length, style: Style = Style {}) -> 
       and rail.item_count() == items_in(sections)
       and rail.keeps_marks_apart(style.gap)
       and rail.leads_where_marks_say()
+      and are_true_to(rail.marks, sections)
   }
 
   item_count = count_items(sections)
   if item_count == 0 or length == 0 { return none }
-  Layout { marks, track } = Layout.new(sections, item_count, length, style)
+  Layout { marks, track, .. } = Layout.new(sections, item_count, length, style)
   Rail { marks, track }
 }
 
@@ -56,7 +57,13 @@ pub fn Rail.item_count(self) -> Int { @track.item_count }
 
 // Returns the item that a touch leads to. Above the rail that's the first item, and from its length
 // on it's the last.
-pub fn Rail.item_at(self, position: Int) -> Int { @track.item_at(position) }
+pub fn Rail.item_at(self, position: Int) -> Int {
+  claim 0 <= result < @item_count()
+  claim if position <= 0 { result == 0 }
+  claim if position >= @length() { result == @item_count() - 1 }
+
+  @track.item_at(position)
+}
 
 // Returns where to draw the thumb for an item, from 0 to the rail's length, or none if the list has
 // no such item. That's the first position that leads to the item, or if none does, to the nearest
@@ -88,4 +95,23 @@ pub spec fn Rail.leads_where_marks_say(self) -> Bool {
       }
     }
   }
+}
+
+pub proof fn moving_down_never_moves_backward(rail: Rail, upper: Int, lower: Int) {
+  require upper <= lower
+  claim rail.item_at(upper) <= rail.item_at(lower)
+
+  track.never_runs_backward(rail.track, upper, lower)
+}
+
+pub proof fn touching_the_thumb_stays_on_its_item(rail: Rail, position: Int) {
+  claim rail.position_of(rail.item_at(position)) is some(thumb)
+    and rail.item_at(thumb) == rail.item_at(position)
+}
+
+pub proof fn scrolling_forward_never_raises_the_thumb(rail: Rail, earlier: Int, later: Int) {
+  require 0 <= earlier <= later < rail.item_count()
+  claim rail.position_of(earlier) is some(upper)
+    and rail.position_of(later) is some(lower)
+    and 0 <= upper <= lower <= rail.length()
 }

@@ -1,5 +1,5 @@
 // Walks down the sections, turning each group's plan into marks and the bands that they sit in.
-import ./section { Section, items_in }
+import ./section { Section, children_at, items_before, items_in, section_at }
 import ./slots { Plan, Style, covers, plan_group }
 import ./track { Band, Track }
 import ./units { Extent, Length }
@@ -22,18 +22,19 @@ pub data Mark {
 pub fn Mark.end(self) -> Int { @start + @size }
 
 // Each mark lies in the track's band of the same index.
-pub data Layout { marks: List<Mark>, track: Track }
+pub data Layout { sections: [Section], style: Style, marks: List<Mark>, track: Track }
 
 pub fn Layout.new(sections: [Section], item_count: Size, length: Extent, style: Style) -> Layout {
   proved require item_count == items_in(sections) and item_count > 0
   claim result.track.is_complete()
     and result.track.length == length
     and result.track.item_count == item_count
-  claim result.marks.is_empty() or result.is_aligned(style)
+  claim result.marks.is_empty() or result.is_aligned()
+  claim are_true_to(result.marks, sections)
 
-  var layout = Layout { marks: [], track: Track.new() }
+  var layout = Layout { sections, style, marks: [], track: Track.new() }
   if plan_group(sections, length, style, :major) is some(plan) {
-    layout.add_group(sections, [], plan, style)
+    layout.add_group(sections, [], plan)
   } else {
     layout.track.push(length, 0, item_count)  // A rail that's too short for a mark still scrolls.
   }
@@ -41,33 +42,40 @@ pub fn Layout.new(sections: [Section], item_count: Size, length: Extent, style: 
   layout
 }
 
-fn Layout.add_group(edit self, sections: [Section], parent: [Size], plan: Plan, style: Style) {
-  proved require @is_aligned(style)
-  proved require plan.fills(plan.lengths.sum(), style) and covers(plan.slots, sections, style)
-  claim @is_aligned(style) and @has_grown(old self, plan.lengths.sum(), items_in(sections))
+fn Layout.add_group(edit self, siblings: [Section], parent: [Size], plan: Plan) {
+  proved require @is_aligned()
+  proved require plan.fills(plan.lengths.sum(), @style) and covers(plan.slots, siblings, @style)
+  proved require are_true_to(@marks, @sections) and (parent.is_empty() or has_label(@marks, parent))
+  proved require identical(siblings, children_at(@sections, parent))
+  proved require @track.item_count == items_before(@sections, parent)
+  claim are_true_to(@marks, @sections)
+  claim @is_aligned() and @has_grown(old self, plan.lengths.sum(), items_in(siblings))
 
   for at, slot in plan.slots {
-    invariant @is_aligned(style) and (at == 0 or @track.is_complete())
+    invariant @is_aligned() and (at == 0 or @track.is_complete())
+    invariant are_true_to(@marks, @sections) and @extends(old self)
     invariant @track.length == old @track.length + plan.lengths[..at].sum()
     invariant @track.item_count
       == old @track.item_count + plan.slots[..at].sum(each => each.item_count)
 
     path = parent + [slot.index]
     if slot.is_labeled {
-      @add_section(sections[slot.index], path, plan.lengths[at], style)
+      @add_section(siblings[slot.index], path, plan.lengths[at])
     } else {
-      @add_dot(slot.item_count, path, plan.lengths[at], style)
+      @add_dot(slot.item_count, path, plan.lengths[at])
     }
   }
 }
 
 // A section's children divide the room below its label, so they can't move any label above them in
 // rank.
-fn Layout.add_section(edit self, section: Section, path: [Size], length: Extent, style: Style) {
-  proved require @is_aligned(style)
+fn Layout.add_section(edit self, section: Section, path: [Size], length: Extent) {
+  proved require @is_aligned()
     and section.item_count > 0
-    and length >= section.label_size + style.gap
-  claim @is_aligned(style) and @has_grown(old self, length, section.item_count)
+    and length >= section.label_size + @style.gap
+  proved require @is_ready_for(path) and identical(section_at(@sections, path), some(section))
+  claim are_true_to(@marks, @sections)
+  claim @is_aligned() and @has_grown(old self, length, section.item_count)
 
   @marks.push(Mark {
     kind: :label(section.name),
@@ -78,25 +86,27 @@ fn Layout.add_section(edit self, section: Section, path: [Size], length: Extent,
     item_count: section.item_count,
   })
 
-  label_room = section.label_size + style.gap
-  if plan_group(section.children, length - label_room, style, :minor) is some(plan) {
+  label_room = section.label_size + @style.gap
+  if plan_group(section.children, length - label_room, @style, :minor) is some(plan) {
     @track.push(label_room, section.label_size, 0)
-    @add_group(section.children, path, plan, style)
+    @add_group(section.children, path, plan)
   } else {
     @track.push(length, section.label_size, section.item_count)
   }
 }
 
 // A dot is centered in its band, and doesn't hold the list still as a label does.
-fn Layout.add_dot(edit self, item_count: Size, path: [Size], length: Extent, style: Style) {
-  proved require @is_aligned(style) and item_count > 0 and length >= style.dot_size + style.gap
-  claim @is_aligned(style) and @has_grown(old self, length, item_count)
+fn Layout.add_dot(edit self, item_count: Size, path: [Size], length: Extent) {
+  proved require @is_aligned() and item_count > 0 and length >= @style.dot_size + @style.gap
+  proved require @is_ready_for(path)
+  claim are_true_to(@marks, @sections)
+  claim @is_aligned() and @has_grown(old self, length, item_count)
 
   @marks.push(Mark {
     kind: :dot,
     path,
-    start: @track.length + (length - style.gap - style.dot_size) / 2,
-    size: style.dot_size,
+    start: @track.length + (length - @style.gap - @style.dot_size) / 2,
+    size: @style.dot_size,
     first_item: @track.item_count,
     item_count,
   })
@@ -104,9 +114,9 @@ fn Layout.add_dot(edit self, item_count: Size, path: [Size], length: Extent, sty
   @track.push(length, 0, item_count)
 }
 
-pub spec fn Layout.is_aligned(self, style: Style) -> Bool {
+pub spec fn Layout.is_aligned(self) -> Bool {
   @marks.size == @track.bands.size
-    and every at, mark in @marks { lies_in(mark, @track.bands[at], style) }
+    and every at, mark in @marks { lies_in(mark, @track.bands[at], @style) }
 }
 
 spec fn lies_in(mark: Mark, band: Band, style: Style) -> Bool {
@@ -120,7 +130,47 @@ spec fn lies_in(mark: Mark, band: Band, style: Style) -> Bool {
 }
 
 spec fn Layout.has_grown(self, before: Layout, length: Int, item_count: Int) -> Bool {
-  @track.is_complete()
+  @extends(before)
+    and @track.is_complete()
     and @track.length == before.track.length + length
     and @track.item_count == before.track.item_count + item_count
+}
+
+spec fn Layout.extends(self, before: Layout) -> Bool {
+  identical(@sections, before.sections)
+    and @style == before.style
+    and @marks.size >= before.marks.size
+    and every at, mark in before.marks { @marks[at] == mark }
+}
+
+// Whether the next mark can be for the section at `path`.
+spec fn Layout.is_ready_for(self, path: [Size]) -> Bool {
+  are_true_to(@marks, @sections)
+    and shows_parent(@marks, path)
+    and @track.item_count == items_before(@sections, path)
+}
+
+// Each mark begins where its section does in the list, and is shown along with its parent's label.
+// A label also has its section's name, size and count.
+pub spec fn are_true_to(marks: [Mark], sections: [Section]) -> Bool {
+  every mark in marks { describes(mark, sections) and shows_parent(marks, mark.path) }
+}
+
+spec fn describes(mark: Mark, sections: [Section]) -> Bool {
+  mark.first_item == items_before(sections, mark.path)
+    and mark.item_count > 0
+    and if mark.kind is :label(name) {
+      section_at(sections, mark.path) is some(section)
+        and name == section.name
+        and mark.size == section.label_size
+        and mark.item_count == section.item_count
+    }
+}
+
+spec fn shows_parent(marks: [Mark], path: [Size]) -> Bool {
+  path.size == 1 or (path.size > 1 and has_label(marks, path[..path.size - 1]))
+}
+
+spec fn has_label(marks: [Mark], path: [Size]) -> Bool {
+  any mark in marks { mark.kind is :label(_) and mark.path == path }
 }

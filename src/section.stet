@@ -41,3 +41,23 @@ pub fn count_items(sections: [Section]) -> Size fails TooManyItems {
 
   total
 }
+
+// A path has a section's index among its siblings at each level, from the outermost.
+pub spec fn section_at(sections: [Section], path: [Size]) -> Section? {
+  index = try path.last()
+  children_at(sections, path[..path.size - 1]).get(index)
+}
+
+pub spec fn children_at(sections: [Section], path: [Size]) -> [Section] {
+  index = path.last() else return sections
+  section = children_at(sections, path[..path.size - 1]).get(index) else return []
+  section.children
+}
+
+// Where a section begins in the list: after all that's before its parent, and its earlier siblings.
+pub spec fn items_before(sections: [Section], path: [Size]) -> Int {
+  index = path.last() else return 0
+  parent = path[..path.size - 1]
+  siblings = children_at(sections, parent)
+  items_before(sections, parent) + items_in(siblings[..min(index, siblings.size)])
+}
