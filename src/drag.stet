@@ -49,6 +49,12 @@ pub fn Drag.move_to(edit self, position: Int, distance: Int) -> Int {
     result == @track.item_at(position)
   }
 
+  // At the finest, no item is skipped.
+  claim if (distance >= @control.far or distance <= -@control.far)
+      and -1 <= position - old @position <= 1 {
+    -1 <= result - (old self).item() <= 1
+  }
+
   travel = i128(position) - @position
   beyond_near = i128(distance).abs() - @control.near
   if beyond_near <= 0 {
@@ -69,9 +75,17 @@ fn Drag.scrub(edit self, travel: i128, beyond_near: i128) {
   require beyond_near > 0
   claim if travel >= 0 { @step >= old @step }
   claim if travel <= 0 { @step <= old @step }
+  claim if beyond_near >= @control.far - @control.near {
+    (@step - old @step).abs() <= travel.abs() * steps_per_item
+  }
 
   var pixels_left = travel.abs()
   while pixels_left > 0 {
+    invariant pixels_left >= 0
+    invariant if beyond_near >= @control.far - @control.near {
+      (@step - old @step).abs() <= (travel.abs() - pixels_left) * steps_per_item
+    }
+
     band = @track.band_of(@item())
     exit = if travel > 0 { @step_below(band) } else { step_above(band) }
     if exit == @step { return }  // That's an end of the list.
