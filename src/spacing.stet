@@ -22,22 +22,30 @@ pub fn share_out(room: Length, demands: [Demand]) -> List<Int> {
   claim result.size == demands.size and result.sum() == room
   claim every i, demand in demands { result[i] >= demand.minimum }
 
-  var lengths = demands.map(demand => Int(demand.minimum))
-  var spare = room - lengths.sum()
-  var room_left = Int(room), weight_left = demands.sum(demand => demand.weight)
-
-  // Going from the most cramped to the least, each share allows for every minimum that eats into
-  // it.
+  // The most cramped go first, so that every minimum is paid for before the rest is divided.
   var order = List.filled_by(demands.size, index => index)
   order.sort_with((a, b) => is_more_cramped(demands[a], demands[b]))
+
+  var lengths = demands.map(demand => Int(demand.minimum)), spare = room - lengths.sum()
+  var free_room = Int(room), free_weight = demands.sum(demand => demand.weight), carry: i128 = 0
   for index in order[..order.size - 1] {
     demand = demands[index]
-    share = Int(demand.weight * room_left / weight_left)
-    extra = (share - demand.minimum).clamp(0, spare)
+    if demand.weight * free_room < free_weight * demand.minimum {
+      free_room -= demand.minimum
+      free_weight -= demand.weight
+      continue
+    }
+
+    // Carrying the fraction spreads the odd pixels along the rail.
+    due = demand.weight * free_room + carry
+    carry = due % free_weight
+    extra = Int(due / free_weight) - demand.minimum
+    if not (0 <= extra <= spare) {
+      panic("a share was worked out before every minimum was paid")
+    }
+
     lengths[index] += extra
     spare -= extra
-    room_left -= lengths[index]
-    weight_left -= demand.weight
   }
 
   lengths[order[order.size - 1]] += spare

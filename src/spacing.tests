@@ -17,7 +17,11 @@ test "paying for one minimum can bring another section down to its own" {
   expect spaced(100, [78, 21, 1], 100, 20) == [60, 20, 20]
 }
 
-test "lengths above their minimum are in proportion, apart from rounding" (
+test "odd pixels are spread evenly" {
+  expect spaced(9, [5, 5, 5, 5, 5, 5], 0, 1) == [1, 2, 1, 2, 1, 2]
+}
+
+test "lengths above their minimum are in proportion, to within a pixel" (
   wants: List<(u8, u32)>,
   spare: u16,
 ) {
@@ -26,9 +30,8 @@ test "lengths above their minimum are in proportion, apart from rounding" (
   lengths = share_out(demands.sum(demand => demand.minimum) + spare, demands)
   for i, a in demands {
     for j, b in demands {
-      // Rounding takes less than a pixel from each, and may give them all to one.
-      if lengths[i] > a.minimum + demands.size {
-        expect b.weight * (lengths[i] - demands.size) <= a.weight * (lengths[j] + 1)
+      if lengths[i] > a.minimum {
+        expect b.weight * (lengths[i] - 1) < a.weight * (lengths[j] + 1)
       }
     }
   }
