@@ -13,3 +13,13 @@
 5. A minor label never costs a major label its place.
 6. Every touch lands on an item that exists, and the two mappings agree with each other.
 7. Far enough from the rail, a finger can stop on any item, however large its section is.
+
+## Other rules
+- A section holds either items or other sections. Top-level labels are major, and all the others are minor.
+- Spacing is blended among siblings. A section's children divide the room below its label, in the same column.
+- When not all major labels fit, the first and last are tried first. Then, at any level, the longest omitted run is split by a label, preferring large and central sections, until no more fit.
+- A run of omitted siblings has one dot. It goes without only if the rail, or the room below its parent's label, is too short for a dot.
+- The list holds still while a finger crosses a label, and scrolls evenly through the section in the space below it.
+- A parent's label and its first child's lead to the same item, whose thumb is at the parent's.
+- Moving only sideways never moves the list.
+- Just off the rail, a drag moves at half of the section's average speed on it. The speed keeps halving with distance, down to single items.
