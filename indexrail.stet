@@ -74,6 +74,8 @@ pub fn Rail.position_of(self, item: Int) -> Int? {
 
 // Starts following a finger that has touched the rail. Pass each later touch event to `move_to`.
 pub fn Rail.start_drag(self, position: Int, control: FineControl = FineControl {}) -> Drag {
+  claim result.item() == @item_at(position) and drag.follows(result, @track, position, control)
+
   drag.start(@track, position, control)
 }
 

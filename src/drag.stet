@@ -141,3 +141,7 @@ fn halvings_between(fastest: i128, slowest: i128) -> Int {
 
   halvings
 }
+
+pub spec fn follows(drag: Drag, track: Track, position: Int, control: FineControl) -> Bool {
+  identical(drag.track, track) and drag.position == position and drag.control == control
+}

@@ -11,12 +11,21 @@ pub type Section {
 
 // A section that holds items, such as a letter or a month.
 pub fn Section.new(take name: Text, label_size: Extent, item_count: Size) -> Section {
+  claim result.label_size == label_size and result.item_count == item_count
+
   Section { name, label_size, item_count, children: [] }
 }
 
 // A section that holds other sections, such as a year. Its items are theirs.
 pub fn Section.group(take name: Text, label_size: Extent, take children: List<Section>) -> Section
     fails TooManyItems {
+  claim fails == (items_in(old children) > 1 << 56)
+  claim if succeeds {
+    result.label_size == label_size
+      and identical(result.children, old children)
+      and result.item_count == items_in(old children)
+  }
+
   Section { name, label_size, item_count: count_items(children), children }
 }
 
