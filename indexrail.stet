@@ -10,14 +10,13 @@ import ./src/drag
 import ./src/layout { Layout, are_true_to }
 import ./src/section { count_items, items_in }
 import ./src/slots
+import ./src/spacing
 import ./src/track { Track }
 import ./src/units
-import ./src/spacing
-
-pub type Percent = spacing.Percent
 
 pub type Length = units.Length
 pub type Extent = units.Extent
+pub type Percent = spacing.Percent
 pub type Section = section.Section
 pub type TooManyItems = section.TooManyItems
 pub type Style = slots.Style
@@ -78,6 +77,8 @@ pub fn Rail.start_drag(self, position: Int, control: FineControl = FineControl {
 
   drag.start(@track, position, control)
 }
+
+// The rest of this file states the rules, and is only used by proofs.
 
 // Every mark is on the rail, with at least `gap` clear below it.
 pub spec fn Rail.keeps_marks_apart(self, gap: Int) -> Bool {

@@ -67,8 +67,7 @@ fn Layout.add_group(edit self, siblings: [Section], parent: [Size], plan: Plan) 
   }
 }
 
-// A section's children divide the room below its label, so they can't move any label above them in
-// rank.
+// A section's children divide the room below its label, so they can't displace a more major one.
 fn Layout.add_section(edit self, section: Section, path: [Size], length: Extent) {
   proved require @is_aligned()
     and section.item_count > 0
@@ -113,6 +112,8 @@ fn Layout.add_dot(edit self, item_count: Size, path: [Size], length: Extent) {
 
   @track.push(length, 0, item_count)
 }
+
+// The rest of this file defines the terms that the claims above use.
 
 pub spec fn Layout.is_aligned(self) -> Bool {
   @marks.size == @track.bands.size

@@ -33,7 +33,7 @@ pub data TooManyItems {}
 
 TooManyItems is Shown {
   fn text(self) -> Text {
-    "the sections have more than 2^56 items, which is the most that a list can"
+    "the sections have more than 2^56 items, which is the most that a Size holds"
   }
 }
 
