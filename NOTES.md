@@ -3,7 +3,7 @@
 ## Open questions
 - **Should an empty section have a label?** It has no first item for a touch to land on, so it gets no label, no dot and no room.
 - **What if a finger comes back to the rail after fine control?** The list is then no longer level with it, so landing on the label under it could move the list backward as the finger moves down. Never moving backward wins: the list waits until the finger has caught up with it.
-- **May a major label bend the spacing?** Yes: "keeps major labels first" is read to mean that a tiny year keeps its label at the cost of a huge year's room. A minor label has to be paid for by the stretch of rail that it's in.
+- **May a major label bend the spacing?** Yes: "keeps major labels first" is read to mean that a tiny year keeps its label at the cost of a huge year's room. A minor label has to be paid for by the stretch of rail that it's in, whose share covers all the marks there, so a crowd of small months can't squeeze a large one.
 
 ## Rules that always hold
 1. Moving down the rail never moves backward in the list, however far from the rail the finger is.

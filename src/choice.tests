@@ -29,6 +29,11 @@ test "small sections squeeze a large one only if they're major" {
   expect chosen([1, 1, 5, 1, 1], 100, :minor) == "ABCDE"
 }
 
+test "a run's share pays for all the minor labels in it, and not for each one afresh" {
+  // The small sections' share is 16 pixels, which is enough for one label and a dot.
+  expect chosen([105] + List.filled(20, 1), 100, :minor) == "AB..................."
+}
+
 test "a label that's longer than the rail doesn't hide the others" {
   candidates = [900, 10, 10].map(label_room => Candidate { label_room, weight: 1 })
   expect choose_labels(candidates, 100, 4, each(Rank.all)) == [false, true, true]
@@ -79,4 +84,20 @@ test "no major label is left out that would still fit" (
     one_more = List.filled_by(candidates.size, index => is_labeled[index] or index == omitted)
     expect room_needed(candidates, one_more, dot_room) > room
   }
+}
+
+test "small minor sections stay within their share, or one dot, beside a dominant one" (
+  shapes: List<(Small, u8)>,
+  lead: u16,
+  spare: u8,
+  dot_room: Small,
+) {
+  crowd = shapes.map(((label_room, weight)) => Candidate { label_room, weight: i128(weight) + 1 })
+  crowd_weight = crowd.sum(each => each.weight)
+  dominant = Candidate { label_room: 10, weight: crowd_weight + lead + 1 }
+  room = 10 + dot_room + spare
+  is_labeled = choose_labels([dominant] + crowd, room, dot_room, :minor)
+  share = Int(crowd_weight * room / (crowd_weight + dominant.weight))
+  expect is_labeled[0]
+  expect room_needed(crowd, is_labeled[1..], dot_room) <= max(share, dot_room)
 }

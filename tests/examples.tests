@@ -82,6 +82,13 @@ test "a large month keeps its room, and its small neighbors become dots" {
   expect picture(rail_of(two_years(), 200, 100)) == "2025@0 A@22 B@34 C@47 2026@60 •@82 B@88 •@194"
 }
 
+test "a hundred small sections can't squeeze one that has most of the items" {
+  children = [Section("Large", 10, 1000)] + List.filled(100, Section("small", 10, 1))
+  rail = lay_out([Section.group("All", 14, children)], 318, Style { proportional_percent: 100 })
+    else panic("there are items")
+  expect picture(rail) == "All@0 Large@18 small@279 •@301"
+}
+
 test "a year and its first month lead to the same item, whose thumb is at the year" {
   rail = rail_of(two_years(), 116, 0)
   expect rail.item_at(each(58..90)) == 30
