@@ -18,15 +18,19 @@ pub data Slot { index: Size, is_labeled: Bool, mark_size: Extent, item_count: Si
 
 pub data Plan { slots: List<Slot>, lengths: List<Int> }
 
-// Returns none if there are no items, or if not even a dot fits.
+// Returns none if there are no items, or if there's no label and not even a dot fits.
 pub fn plan_group(sections: [Section], room: Length, style: Style, rank: Rank) -> Plan? {
   claim if result is some(plan) {
     plan.fills(room, style) and covers(plan.slots, sections, style)
   }
 
+  claim if items_in(sections) > 0 and style.dot_size + style.gap <= room { result is not none }
+
   slots = choose_slots(sections, room, style, rank)
+  if slots.is_empty() { return none }
+  if room < style.dot_size + style.gap and not slots.any(slot => slot.is_labeled) { return none }
+
   demands = slots.map(slot => Demand { minimum: slot.mark_size + style.gap, weight: slot.weight })
-  if demands.is_empty() or demands.sum(demand => demand.minimum) > room { return none }
   Plan { slots, lengths: share_out(room, demands) }
 }
 

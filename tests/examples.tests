@@ -39,6 +39,14 @@ test "a dot is centered in its run, and a finger scrolls through the run" {
   expect List.filled_by(9, at => rail.item_at(12 + at)) == [5, 6, 7, 8, 9, 10, 11, 12, 13]
 }
 
+test "an alphabet that doesn't fit is thinned out, and its marks still stand for every item" {
+  alphabet = List.filled_by(26, at => Section("{Char('A' + u8(at))}", 12, 10))
+  rail = lay_out(alphabet, 200) else panic("there are items")
+  expect picture(rail)
+    == "A@0 •@16 D@24 •@40 G@48 •@64 J@72 •@88 M@96 N@112 •@128 S@136 •@152 V@160 •@176 Z@184"
+  expect rail.marks.sum(mark => mark.item_count) == 260
+}
+
 test "an empty section has no mark" {
   expect picture(rail_of(letters([0, 3, 0, 3, 0]), 100, 0)) == "B@0 D@50"
 }

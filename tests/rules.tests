@@ -67,6 +67,12 @@ test "every major label is shown if they all fit" (case: Case, spare: u8) {
   expect marks_under(rail, []).count(mark => mark.kind is :label(_)) == majors.size
 }
 
+test "the major marks stand for every item, if a dot fits on the rail" (case: Case) {
+  rail = case.rail() else return
+  if case.length < case.dot_size + case.gap { return }
+  expect marks_under(rail, []).sum(mark => mark.item_count) == items_under(case.outline(), [])
+}
+
 test "each omitted run has one dot, which leads into that run" (case: Case) {
   rail = case.rail() else return
   outline = case.outline()
