@@ -3,7 +3,7 @@ import ./spacing { Weight }
 import ./units { Length }
 
 // `label_room` includes the gap below the label.
-pub data Candidate { label_room: Size, weight: Weight }
+pub data Candidate { label_room: Size, weight: Weight } where weight > 0
 
 // A major label may take room from anywhere on the rail. A minor one has to fit, along with the
 // marks already there, in the share of the run that it splits and of each run that this came from,
@@ -19,15 +19,24 @@ pub fn choose_labels(
   rank: Rank,
 ) -> List<Bool> {
   claim result.size == candidates.size
+  claim if result.has(true) {
+    room_taken(candidates, result, dot_room, result.size) <= room
+  }
+
   claim if rank is :major and candidates.sum(each => each.label_room) <= room {
     every is_labeled in result { is_labeled }
   }
 
   group = Group { candidates, room, dot_room, rank, weight: candidates.sum(each => each.weight) }
-  if group.all_labels_fit() { List.filled(candidates.size, true) } else { group.thin_out() }
+  if not group.all_labels_fit() { return group.thin_out() }
+
+  is_labeled = List.filled(candidates.size, true)
+  proof all_labels_take_their_sum(candidates, is_labeled, dot_room, candidates.size)
+  is_labeled
 }
 
 type Group { candidates: [Candidate], room: Length, dot_room: Size, rank: Rank, weight: Weight }
+  claim @weight == @candidates.sum(each => each.weight)
 
 // The candidates in `from..to`, none of which has a label yet. `within` is the index of the
 // innermost stretch that has to pay for their labels.
@@ -41,6 +50,10 @@ type Stretch { spare_room: Int, within: Size? }
 type Selection { is_labeled: List<Bool>, spare_room: Int, stretches: List<Stretch> = [] }
 
 fn Group.all_labels_fit(self) -> Bool {
+  claim if result { @candidates.sum(each => each.label_room) <= @room } by {
+    shares_fit(@candidates, @room, @weight)
+  }
+
   match @rank {
     :major => @candidates.sum(each => each.label_room) <= @room
     :minor => @candidates.all(each => each.label_room <= @share_of(each.weight))
@@ -49,13 +62,18 @@ fn Group.all_labels_fit(self) -> Bool {
 
 // Starts with one dot for everything, and keeps splitting the heaviest run with a label.
 fn Group.thin_out(self) -> List<Bool> {
+  proved require not @candidates.is_empty()
   claim result.size == @candidates.size
+  claim if result.has(true) {
+    room_taken(@candidates, result, @dot_room, result.size) <= @room
+  }
 
   var selection = Selection {
     is_labeled: List.filled(@candidates.size, false),
     spare_room: @room - @dot_room,
   }
 
+  proof no_labels_take_one_dot(@candidates, selection.is_labeled, @dot_room, @candidates.size)
   first_run = match @rank {
     :major => @label_ends(edit selection)
     :minor => @run(0, @candidates.size, none)
@@ -65,6 +83,8 @@ fn Group.thin_out(self) -> List<Bool> {
   // may be able to use.
   var runs: List<Run> = [first_run]
   loop {
+    invariant @is_paid_for(selection) and are_omitted_runs(runs, selection.is_labeled)
+
     omitted_before = runs.sum(run => run.size())
     runs = @split_runs(edit selection, runs)
     if runs.sum(run => run.size()) == omitted_before { return selection.is_labeled }
@@ -73,8 +93,18 @@ fn Group.thin_out(self) -> List<Bool> {
 
 // Returns the runs that had no room for a label when their turn came.
 fn Group.split_runs(self, edit selection: Selection, take runs: List<Run>) -> List<Run> {
+  proved require @is_paid_for(selection) and are_omitted_runs(runs, selection.is_labeled)
+  claim @is_paid_for(selection) and are_omitted_runs(result, selection.is_labeled)
+
   var waiting = Heap.of(runs, is_split_sooner), passed_over = List<Run>()
   while waiting.pop(is_split_sooner) is some(run) {
+    invariant @is_paid_for(selection)
+    invariant every each in waiting.items() { each.is_between_labels(selection.is_labeled) }
+    invariant every each in passed_over { each.is_between_labels(selection.is_labeled) }
+    invariant every at, is_labeled in selection.is_labeled {
+      runs_over(waiting.items(), at) + runs_over(passed_over, at) == if is_labeled { 0 } else { 1 }
+    }
+
     if @best_split(run, @budget(selection, run)) is some(index) {
       @label(edit selection, run, index)
       within = @charge_stretches(edit selection.stretches, run, index)
@@ -90,6 +120,11 @@ fn Group.split_runs(self, edit selection: Selection, take runs: List<Run>) -> Li
 
 // The first and last labels show the range of the list. Returns the run that's left.
 fn Group.label_ends(self, edit selection: Selection) -> Run {
+  proved require @is_paid_for(selection) and not selection.is_labeled.has(true)
+  proved require not @candidates.is_empty()
+  claim @is_paid_for(selection) and result.is_between_labels(selection.is_labeled)
+  claim every at, is_labeled in selection.is_labeled { is_labeled != result.holds(at) }
+
   var run = @run(0, @candidates.size, none)
   if @cost(run, run.from) <= selection.spare_room {
     @label(edit selection, run, run.from)
@@ -105,6 +140,13 @@ fn Group.label_ends(self, edit selection: Selection) -> Run {
 }
 
 fn Group.label(self, edit selection: Selection, run: Run, index: Int) {
+  proved require @is_paid_for(selection) and run.is_between_labels(selection.is_labeled)
+  proved require every at in run.from..run.to { not selection.is_labeled[at] }
+  proved require run.holds(index) and @cost(run, index) <= selection.spare_room
+  claim @is_paid_for(selection)
+  claim selection.is_labeled == (old selection.is_labeled).with_item_at(index, true)
+
+  proof one_more_label(@candidates, selection.is_labeled, @dot_room, index, @candidates.size)
   selection.is_labeled[index] = true
   selection.spare_room -= @cost(run, index)
 }
@@ -128,8 +170,12 @@ fn Group.charge_stretches(self, edit stretches: List<Stretch>, run: Run, index: 
 // Of the labels that fit, returns the one that leaves the least on either side of it, by the sum of
 // the squares of those weights. That favors both large sections and central ones.
 fn Group.best_split(self, run: Run, budget: Int) -> Int? {
+  claim if result is some(index) { run.holds(index) and @cost(run, index) <= budget }
+
   var best: Int? = none, best_score = F64.infinity(), above: Weight = 0
   for index in run.from..run.to {
+    invariant if best is some(at) { run.holds(at) and @cost(run, at) <= budget }
+
     weight = @candidates[index].weight
     score = F64(above).powi(2) + F64(run.weight - above - weight).powi(2)
     if score < best_score and @cost(run, index) <= budget {
@@ -145,6 +191,8 @@ fn Group.best_split(self, run: Run, budget: Int) -> Int? {
 
 // How much more room than its one dot a run may take up when it's split.
 fn Group.budget(self, selection: Selection, run: Run) -> Int {
+  claim result <= selection.spare_room
+
   if @rank is :major { return selection.spare_room }
 
   var budget = min(selection.spare_room, @spare_share(run)), payer = run.within
@@ -174,4 +222,109 @@ fn Group.run(self, from: Int, to: Int, within: Size?) -> Run {
 
 fn is_split_sooner(a: Run, b: Run) -> Bool {
   a.weight > b.weight or (a.weight == b.weight and a.from < b.from)
+}
+
+// The rest of this file is only used by proofs.
+
+// The room that the marks of the first `count` candidates take: each label, and a dot at the start
+// of each omitted run.
+pub spec fn room_taken(
+  candidates: [Candidate],
+  is_labeled: [Bool],
+  dot_room: Int,
+  count: Int,
+) -> Int {
+  if not (0 < count <= candidates.size and count <= is_labeled.size) { return 0 }
+
+  last = count - 1
+  room_taken(candidates, is_labeled, dot_room, last)
+    + if is_labeled[last] {
+      candidates[last].label_room
+    } else if last == 0 or is_labeled[last - 1] {
+      dot_room
+    } else {
+      0
+    }
+}
+
+// The spare room is what the marks really leave, and no label has overdrawn it.
+spec fn Group.is_paid_for(self, selection: Selection) -> Bool {
+  selection.is_labeled.size == @candidates.size
+    and selection.spare_room
+      == @room - room_taken(@candidates, selection.is_labeled, @dot_room, @candidates.size)
+    and (selection.spare_room >= 0 or not selection.is_labeled.has(true))
+}
+
+spec fn Run.holds(self, index: Int) -> Bool { @from <= index < @to }
+
+// Beyond each of its ends is a label, or an end of the group.
+spec fn Run.is_between_labels(self, is_labeled: [Bool]) -> Bool {
+  0 <= @from <= @to <= is_labeled.size
+    and (@from == 0 or is_labeled[@from - 1])
+    and (@to == is_labeled.size or is_labeled[@to])
+}
+
+spec fn runs_over(runs: [Run], index: Int) -> Int { runs.count(run => run.holds(index)) }
+
+// Each candidate has a label or else is in exactly one of the runs.
+spec fn are_omitted_runs(runs: [Run], is_labeled: [Bool]) -> Bool {
+  (every run in runs { run.is_between_labels(is_labeled) }) and every at, has_label in is_labeled {
+    runs_over(runs, at) == if has_label { 0 } else { 1 }
+  }
+}
+
+proof fn all_labels_take_their_sum(
+  candidates: [Candidate],
+  is_labeled: [Bool],
+  dot_room: Int,
+  count: Int,
+) {
+  require 0 <= count <= candidates.size == is_labeled.size, not is_labeled.has(false)
+  claim room_taken(candidates, is_labeled, dot_room, count)
+    == candidates[..count].sum(each => each.label_room)
+}
+
+proof fn no_labels_take_one_dot(
+  candidates: [Candidate],
+  is_labeled: [Bool],
+  dot_room: Int,
+  count: Int,
+) {
+  require 0 < count <= candidates.size == is_labeled.size, not is_labeled.has(true)
+  claim room_taken(candidates, is_labeled, dot_room, count) == dot_room
+}
+
+// A new label takes its own room. If it began a run, that dot goes, and if the run goes on below
+// it, a dot is added there.
+proof fn one_more_label(
+  candidates: [Candidate],
+  is_labeled: [Bool],
+  dot_room: Int,
+  index: Int,
+  count: Int,
+) {
+  require 0 <= count <= candidates.size == is_labeled.size,
+    0 <= index < is_labeled.size,
+    not is_labeled[index]
+
+  spec lost_dot = if index == 0 or is_labeled[index - 1] { dot_room } else { 0 }
+  spec added_dot = if index + 1 < count and not is_labeled[index + 1] { dot_room } else { 0 }
+  claim room_taken(candidates, is_labeled.with_item_at(index, true), dot_room, count)
+    == room_taken(candidates, is_labeled, dot_room, count)
+      + if index < count { candidates[index].label_room - lost_dot + added_dot } else { 0 }
+
+  if count > 0 {
+    one_more_label(candidates, is_labeled, dot_room, index, count - 1)
+  }
+}
+
+// Labels that each fit in their own share fit in the sum of those shares.
+proof fn shares_fit(candidates: [Candidate], room: Int, weight: Int) {
+  require room >= 0
+  claim if weight > 0
+      and every each in candidates { each.label_room <= each.weight * room / weight } {
+    candidates.sum(each => each.label_room) * weight <= candidates.sum(each => each.weight) * room
+  }
+
+  if not candidates.is_empty() { shares_fit(candidates[..candidates.size - 1], room, weight) }
 }
