@@ -7,9 +7,9 @@
 pub module
 
 import ./src/drag
-import ./src/layout { Layout, are_true_to }
+import ./src/layout { Layout, are_true_to, label_every_major, stand_for }
 import ./src/section { count_items, items_in }
-import ./src/slots
+import ./src/slots { room_for_labels }
 import ./src/spacing
 import ./src/track { Track }
 import ./src/units
@@ -42,6 +42,15 @@ pub fn lay_out(sections: [Section], length: Length, style: Style = Style {}) -> 
       and rail.keeps_marks_apart(style.gap)
       and rail.leads_where_marks_say()
       and are_true_to(rail.marks, sections)
+  }
+
+  // A rail with no marks would keep all of those rules, so these say what has to be shown.
+  claim if succeeds and result is some(rail) and style.dot_size + style.gap <= length {
+    stand_for(rail.marks, 1, 0, items_in(sections))
+  }
+
+  claim if succeeds and result is some(rail) and room_for_labels(sections, style) <= length {
+    label_every_major(rail.marks, sections)
   }
 
   item_count = count_items(sections)

@@ -1,6 +1,6 @@
 // Walks down the sections, turning each group's plan into marks and the bands that they sit in.
 import ./section { Section, children_at, items_before, items_in, section_at }
-import ./slots { Plan, Style, covers, plan_group }
+import ./slots { Plan, Style, covers, plan_group, room_for_labels }
 import ./track { Band, Track }
 import ./units { Extent, Length }
 
@@ -31,6 +31,8 @@ pub fn Layout.new(sections: [Section], item_count: Size, length: Extent, style: 
     and result.track.item_count == item_count
   claim result.marks.is_empty() or result.is_aligned()
   claim are_true_to(result.marks, sections)
+  claim if style.dot_size + style.gap <= length { stand_for(result.marks, 1, 0, item_count) }
+  claim if room_for_labels(sections, style) <= length { label_every_major(result.marks, sections) }
 
   var layout = Layout { sections, style, marks: [], track: Track.new() }
   if plan_group(sections, length, style, :major) is some(plan) {
@@ -50,6 +52,10 @@ fn Layout.add_group(edit self, siblings: [Section], parent: [Size], plan: Plan) 
   proved require @track.item_count == items_before(@sections, parent)
   claim are_true_to(@marks, @sections)
   claim @is_aligned() and @has_grown(old self, plan.lengths.sum(), items_in(siblings))
+  claim stand_for(@marks, parent.size + 1, old @track.item_count, @track.item_count)
+  claim every slot in plan.slots {
+    if slot.is_labeled { has_label(@marks, parent + [slot.index]) }
+  }
 
   for at, slot in plan.slots {
     invariant @is_aligned() and (at == 0 or @track.is_complete())
@@ -57,6 +63,10 @@ fn Layout.add_group(edit self, siblings: [Section], parent: [Size], plan: Plan) 
     invariant @track.length == old @track.length + plan.lengths[..at].sum()
     invariant @track.item_count
       == old @track.item_count + plan.slots[..at].sum(each => each.item_count)
+    invariant stand_for(@marks, parent.size + 1, old @track.item_count, @track.item_count)
+    invariant every done in plan.slots[..at] {
+      if done.is_labeled { has_label(@marks, parent + [done.index]) }
+    }
 
     path = parent + [slot.index]
     if slot.is_labeled {
@@ -75,6 +85,8 @@ fn Layout.add_section(edit self, section: Section, path: [Size], length: Extent)
   proved require @is_ready_for(path) and identical(section_at(@sections, path), some(section))
   claim are_true_to(@marks, @sections)
   claim @is_aligned() and @has_grown(old self, length, section.item_count)
+  claim has_label(@marks, path)
+    and stand_for(@marks, path.size, old @track.item_count, @track.item_count)
 
   @marks.push(Mark {
     kind: :label(section.name),
@@ -100,6 +112,7 @@ fn Layout.add_dot(edit self, item_count: Size, path: [Size], length: Extent) {
   proved require @is_ready_for(path)
   claim are_true_to(@marks, @sections)
   claim @is_aligned() and @has_grown(old self, length, item_count)
+  claim stand_for(@marks, path.size, old @track.item_count, @track.item_count)
 
   @marks.push(Mark {
     kind: :dot,
@@ -166,6 +179,19 @@ spec fn describes(mark: Mark, sections: [Section]) -> Bool {
         and mark.size == section.label_size
         and mark.item_count == section.item_count
     }
+}
+
+// Each item in `from..to` belongs to a label or a dot of this level, where the majors' is 1.
+pub spec fn stand_for(marks: [Mark], level: Int, from: Int, to: Int) -> Bool {
+  every item in from..to {
+    any mark in marks {
+      mark.path.size == level and mark.first_item <= item < mark.first_item + mark.item_count
+    }
+  }
+}
+
+pub spec fn label_every_major(marks: [Mark], sections: [Section]) -> Bool {
+  every index, section in sections { section.item_count == 0 or has_label(marks, [index]) }
 }
 
 spec fn shows_parent(marks: [Mark], path: [Size]) -> Bool {

@@ -1,5 +1,5 @@
 // Plans one group of sibling sections: which marks it gets, and how much of the rail each one has.
-import ./choice { Candidate, Rank, choose_labels }
+import ./choice { Candidate, Rank, choose_labels, room_taken }
 import ./section { Section, items_in }
 import ./spacing { Demand, Percent, Weight, blended_weights, share_out }
 import ./units { Extent, Length }
@@ -25,18 +25,29 @@ pub fn plan_group(sections: [Section], room: Length, style: Style, rank: Rank) -
   }
 
   claim if items_in(sections) > 0 and style.dot_size + style.gap <= room { result is not none }
+  claim if rank is :major and items_in(sections) > 0 and room_for_labels(sections, style) <= room {
+    result is some(plan) and labels_all(plan.slots, sections)
+  }
 
   slots = choose_slots(sections, room, style, rank)
   if slots.is_empty() { return none }
   if room < style.dot_size + style.gap and not slots.any(slot => slot.is_labeled) { return none }
 
   demands = slots.map(slot => Demand { minimum: slot.mark_size + style.gap, weight: slot.weight })
+  prove demands.sum(demand => demand.minimum) <= room  // So share_out can't refuse them.
   Plan { slots, lengths: share_out(room, demands) }
 }
 
 // An empty section has no first item for a touch to land on, so it gets no mark and no room.
 fn choose_slots(sections: [Section], room: Length, style: Style, rank: Rank) -> List<Slot> {
   claim covers(result, sections, style)
+  claim if result.any(slot => slot.is_labeled) or style.dot_size + style.gap <= room {
+    result.sum(slot => slot.mark_size + style.gap) <= room
+  }
+
+  claim if rank is :major and room_for_labels(sections, style) <= room {
+    labels_all(result, sections)
+  }
 
   candidates = candidates_among(sections, style)
   has_label = choose_labels(candidates, room, style.dot_size + style.gap, rank)
@@ -48,6 +59,19 @@ fn choose_slots(sections: [Section], room: Length, style: Style, rank: Rank) -> 
     invariant every at, slot in slots {
       slots[..at].sum(each => each.item_count) == items_in(sections[..slot.index])
     }
+
+    invariant next_candidate == count_with_items(sections[..index])
+    invariant slots.sum(slot => slot.mark_size + style.gap)
+      == room_taken(candidates, has_label, style.dot_size + style.gap, next_candidate)
+    invariant if slots.last() is some(last) {
+      next_candidate > 0 and last.is_labeled == has_label[next_candidate - 1]
+    } else {
+      next_candidate == 0
+    }
+
+    invariant has_label.has(true)
+      or (slots.size <= 1 and every slot in slots { not slot.is_labeled })
+    invariant has_label.has(false) or labels_all(slots, sections[..index])
 
     if section.item_count == 0 { continue }
     is_labeled = has_label[next_candidate]
@@ -68,8 +92,26 @@ fn choose_slots(sections: [Section], room: Length, style: Style, rank: Rank) -> 
 
 // Returns a candidate for each section that isn't empty.
 fn candidates_among(sections: [Section], style: Style) -> List<Candidate> {
+  claim result.size == count_with_items(sections)
+  claim result.sum(each => each.label_room) == room_for_labels(sections, style)
+  claim every index, section in sections {
+    if section.item_count > 0 {
+      result.get(count_with_items(sections[..index])) is some(candidate)
+        and candidate.label_room == section.label_size + style.gap
+    }
+  }
+
   var item_counts = List<Size>(), label_rooms = List<Size>()
-  for section in sections {
+  for index, section in sections {
+    invariant item_counts.size == label_rooms.size == count_with_items(sections[..index])
+    invariant label_rooms.sum() == room_for_labels(sections[..index], style)
+    invariant every at, earlier in sections[..index] {
+      if earlier.item_count > 0 {
+        label_rooms.get(count_with_items(sections[..at])) is some(room)
+          and room == earlier.label_size + style.gap
+      }
+    }
+
     if section.item_count == 0 { continue }
     item_counts.push(section.item_count)
     label_rooms.push(section.label_size + style.gap)
@@ -77,6 +119,19 @@ fn candidates_among(sections: [Section], style: Style) -> List<Candidate> {
 
   weights = blended_weights(item_counts, style.proportional_percent)
   List.filled_by(weights.size, i => Candidate { label_room: label_rooms[i], weight: weights[i] })
+}
+
+spec fn count_with_items(sections: [Section]) -> Int { sections.count(each => each.item_count > 0) }
+
+// The room that it takes to label every section that has items.
+pub spec fn room_for_labels(sections: [Section], style: Style) -> Int {
+  sections.sum(section => if section.item_count > 0 { section.label_size + style.gap } else { 0 })
+}
+
+pub spec fn labels_all(slots: [Slot], sections: [Section]) -> Bool {
+  every index, section in sections {
+    section.item_count == 0 or any slot in slots { slot.is_labeled and slot.index == index }
+  }
 }
 
 // The slots use up the room exactly, and each has enough for its mark.
