@@ -55,6 +55,18 @@ pub fn Drag.move_to(edit self, position: Int, distance: Int) -> Int {
     -1 <= result - (old self).item() <= 1
   }
 
+  // At the finest, each item that's passed over takes at least `item_travel`.
+  claim if distance >= @control.far or distance <= -@control.far {
+    ((result - (old self).item()).abs() - 1) * @control.item_travel
+      < (position - old @position).abs()
+  }
+
+  // Off the rail, a drag never sticks before the end of the list, however slow it is.
+  claim if distance > @control.near or distance < -@control.near {
+    (position <= old @position or @step > old @step or result == @track.item_count - 1)
+      and (position >= old @position or @step < old @step or result == 0)
+  }
+
   travel = i128(position) - @position
   beyond_near = i128(distance).abs() - @control.near
   if beyond_near <= 0 {
@@ -63,6 +75,7 @@ pub fn Drag.move_to(edit self, position: Int, distance: Int) -> Int {
     if (target - @item()).sign() == travel.sign() { @step = middle_step(target) }
   } else {
     @scrub(travel, beyond_near)
+    proof slow_steps_pass_few_items(old @step, @step, travel.abs(), @control)
   }
 
   @position = position
@@ -75,16 +88,20 @@ fn Drag.scrub(edit self, travel: i128, beyond_near: i128) {
   require beyond_near > 0
   claim if travel >= 0 { @step >= old @step }
   claim if travel <= 0 { @step <= old @step }
+  claim if travel != 0 and @step == old @step { @is_at_end(travel) }
   claim if beyond_near >= @control.far - @control.near {
-    (@step - old @step).abs() <= travel.abs() * steps_per_item
+    (@step - old @step).abs() <= travel.abs() * @control.finest_limit()
   }
 
   var pixels_left = travel.abs()
   while pixels_left > 0 {
     invariant pixels_left >= 0
     invariant if beyond_near >= @control.far - @control.near {
-      (@step - old @step).abs() <= (travel.abs() - pixels_left) * steps_per_item
+      (@step - old @step).abs() <= (travel.abs() - pixels_left) * @control.finest_limit()
     }
+
+    invariant pixels_left == travel.abs() or @step != old @step
+    invariant if travel > 0 { @step >= old @step } else { @step <= old @step }
 
     band = @track.band_of(@item())
     exit = if travel > 0 { @step_below(band) } else { step_above(band) }
@@ -116,7 +133,7 @@ fn middle_step(item: Int) -> i128 { steps_per_item * item + steps_per_item / 2 }
 fn FineControl.speed(self, band: Band, beyond_near: i128) -> i128 {
   require band.item_count > 0, beyond_near > 0
   claim 0 < result <= steps_per_item * band.item_count / band.length / 2
-  claim if beyond_near >= @far - @near { result * @item_travel <= steps_per_item }
+  claim if beyond_near >= @far - @near { result <= @finest_limit() }
 
   fastest = steps_per_item * band.item_count / band.length / 2
   slowest = min(fastest, steps_per_item / @item_travel)
@@ -142,6 +159,27 @@ fn halvings_between(fastest: i128, slowest: i128) -> Int {
   halvings
 }
 
+// The most steps that one pixel may move at the finest.
+spec fn FineControl.finest_limit(self) -> Int { steps_per_item / @item_travel }
+
+spec fn Drag.is_at_end(self, travel: Int) -> Bool {
+  @step == if travel > 0 { steps_per_item * @track.item_count - 1 } else { 0 }
+}
+
 pub spec fn follows(drag: Drag, track: Track, position: Int, control: FineControl) -> Bool {
   identical(drag.track, track) and drag.position == position and drag.control == control
+}
+
+proof fn slow_steps_pass_few_items(from: i128, to: i128, pixels: i128, control: FineControl) {
+  require from >= 0, to >= 0, pixels >= 0
+
+  spec passed_over = (to / steps_per_item - from / steps_per_item).abs() - 1
+  claim if (to - from).abs() <= pixels * control.finest_limit() {
+    passed_over * control.item_travel < pixels
+  }
+
+  prove passed_over * steps_per_item < (to - from).abs()
+  prove control.finest_limit() * control.item_travel <= steps_per_item
+  prove pixels * control.finest_limit() * control.item_travel <= pixels * steps_per_item
+  prove passed_over * steps_per_item * control.item_travel < (to - from).abs() * control.item_travel
 }
