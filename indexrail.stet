@@ -77,6 +77,13 @@ pub fn Rail.item_at(self, position: Int) -> Int {
 // no such item. That's the first position that leads to the item, or if none does, to the nearest
 // one before it.
 pub fn Rail.position_of(self, item: Int) -> Int? {
+  claim (result is not none) == (0 <= item < @item_count())
+  claim if result is some(thumb) {
+    @item_at(thumb) <= item
+      and (every above in 0..thumb { @item_at(above) < @item_at(thumb) })
+      and every other: Int { @item_at(other) <= @item_at(thumb) or @item_at(other) > item }
+  }
+
   if 0 <= item < @item_count() { @track.position_of(item) } else { none }
 }
 

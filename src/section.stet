@@ -11,7 +11,8 @@ pub type Section {
 
 // A section that holds items, such as a letter or a month.
 pub fn Section.new(take name: Text, label_size: Extent, item_count: Size) -> Section {
-  claim result.label_size == label_size and result.item_count == item_count
+  claim result.name == old name and result.label_size == label_size
+  claim result.item_count == item_count and result.children.is_empty()
 
   Section { name, label_size, item_count, children: [] }
 }
@@ -21,7 +22,8 @@ pub fn Section.group(take name: Text, label_size: Extent, take children: List<Se
     fails TooManyItems {
   claim fails == (items_in(old children) > 1 << 56)
   claim if succeeds {
-    result.label_size == label_size
+    result.name == old name
+      and result.label_size == label_size
       and identical(result.children, old children)
       and result.item_count == items_in(old children)
   }
