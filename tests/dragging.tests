@@ -27,6 +27,22 @@ test "the same move covers fewer items the farther out it's made" {
   expect [40, 41, 140, 239, 240].map(at => covered[at]) == [177_777_777, 80_000_000, 9766, 2, 2]
 }
 
+test "the speed halves evenly between the caller's own near and far" {
+  // B has 2^17 items a pixel. From half of that down to an item in 16 pixels is 20 halvings.
+  rail = lay_out([Section("B", 10, 1024 << 17)], 1024) else panic("there are items")
+  near = each(0, 10, 500)
+  pixels_per_halving = each(1, 3, 50)
+  control = FineControl { near, far: near + 20 * pixels_per_halving, item_travel: 16 }
+  for distance in near + 1..=control.far + 5 {
+    halvings = min((distance - near) / pixels_per_halving, 20)
+    var drag = rail.start_drag(0, control)
+    expect drag.move_to(16, distance) == 1 << (20 - halvings)
+  }
+
+  var on_rail = rail.start_drag(0, control)
+  expect on_rail.move_to(16, -near) == rail.item_at(16)
+}
+
 test "a fast scrub slows down as it enters a small section" {
   var down = lopsided_rail().start_drag(199), up = lopsided_rail().start_drag(111)
   expect down.move_to(210, 41) == 1_000_000_005
@@ -106,5 +122,42 @@ test "at its finest, a scrub visits every item in turn, both ways" (
       position += direction
       expect (drag.move_to(position, 240) - before).abs() <= 1
     }
+  }
+}
+
+type Reach = Int where 1 <= it <= 400
+type ItemTravel = Int where 1 <= it <= 20
+
+data Control { near: u8, reach: Reach, item_travel: ItemTravel }
+
+fn Control.fine(self) -> FineControl {
+  FineControl { near: @near, far: @near + @reach, item_travel: @item_travel }
+}
+
+test "with any control, a move is the same on either side, and no longer farther out" (
+  case: Case,
+  control: Control,
+  start: Coordinate,
+  travel: i8,
+) {
+  rail = case.rail() else return
+  var most = Int.max_value()
+  for distance in control.fine().near + 1..=control.fine().far + 1 {
+    var left = rail.start_drag(start, control.fine())
+    var right = rail.start_drag(start, control.fine())
+    item = right.move_to(start + travel, distance)
+    expect left.move_to(start + travel, -distance) == item
+
+    covered = (item - rail.item_at(start)).abs()
+    expect covered <= most
+    most = covered
+  }
+}
+
+test "at the finest, each item of a crowded section takes just item_travel" (control: Control) {
+  var drag = lopsided_rail().start_drag(155, control.fine())
+  first = drag.item()
+  for items in [1, 2, 100, -1, -100] {
+    expect drag.move_to(155 + items * control.item_travel, control.fine().far) == first + items
   }
 }

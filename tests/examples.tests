@@ -1,4 +1,4 @@
-import indexrail { Rail, Section, Style, TooManyItems, lay_out }
+import indexrail { FineControl, Rail, Section, Style, TooManyItems, lay_out }
 
 fn rail_of(sections: [Section], length: Int, proportional_percent: Int) -> Rail {
   lay_out(sections, length, Style { proportional_percent, dot_size: 4, gap: 2 })
@@ -16,6 +16,33 @@ fn picture(rail: Rail) -> Text {
 
 fn letters(item_counts: [Size]) -> List<Section> {
   List.filled_by(item_counts.size, i => Section("{Char('A' + u8(i))}", 10, item_counts[i]))
+}
+
+test "the defaults are those that the README lists" {
+  expect Style {} == Style { proportional_percent: 50, dot_size: 4, gap: 4 }
+  expect FineControl {} == FineControl { near: 40, far: 240, item_travel: 8 }
+}
+
+test "the README's example" {
+  years = [
+    Section.group("2025", 14, [Section("Nov", 10, 3), Section("Dec", 10, 40)]),
+    Section.group("2026", 14, [
+      Section("Jan", 10, 50_000),
+      Section("Feb", 10, 12),
+      Section("Mar", 10, 7),
+      Section("Apr", 10, 90),
+    ]),
+  ]
+
+  rail = lay_out(years, 160) else panic("there are items")
+  expect picture(rail) == "2025@0 •@18 Dec@26 2026@40 Jan@58 •@123 Mar@133 •@149"
+
+  var drag = rail.start_drag(100)
+  touched = drag.item()
+  on_rail = drag.move_to(108, 0)
+  expect on_rail - touched > 2000
+  expect drag.move_to(116, 240) == on_rail + 1
+  expect rail.position_of(drag.item()) == 108
 }
 
 test "the blend moves the labels" {
