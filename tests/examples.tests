@@ -66,6 +66,11 @@ test "a dot is centered in its run, and a finger scrolls through the run" {
   expect List.filled_by(9, at => rail.item_at(12 + at)) == [5, 6, 7, 8, 9, 10, 11, 12, 13]
 }
 
+test "a dot has the room of its whole run" {
+  sections = [Section("A", 10, 1), Section("B", 500, 1), Section("C", 500, 1), Section("D", 10, 1)]
+  expect picture(rail_of(sections, 400, 50)) == "A@0 •@197 D@300"
+}
+
 test "an alphabet that doesn't fit is thinned out, and its marks still stand for every item" {
   alphabet = List.filled_by(26, at => Section("{Char('A' + u8(at))}", 12, 10))
   rail = lay_out(alphabet, 200) else panic("there are items")
@@ -122,6 +127,19 @@ test "a hundred small sections can't squeeze one that has most of the items" {
   rail = lay_out([Section.group("All", 14, children)], 318, Style { proportional_percent: 100 })
     else panic("there are items")
   expect picture(rail) == "All@0 Large@18 small@279 •@301"
+}
+
+test "small days become dots too, since only the top level is major" {
+  month = Section.group("May", 10, letters([1, 1, 96, 1, 1]))
+  rail = rail_of([Section.group("2026", 10, [month])], 124, 100)
+  expect picture(rail) == "2026@0 May@12 •@24 C@30 •@118"
+}
+
+test "the blend moves minor labels as it does major ones" {
+  year = Section.group("2026", 10, letters([10, 70, 20]))
+  expect picture(rail_of([year], 612, 0)) == "2026@0 A@12 B@212 C@412"
+  expect picture(rail_of([year], 612, 50)) == "2026@0 A@12 B@142 C@452"
+  expect picture(rail_of([year], 612, 100)) == "2026@0 A@12 B@72 C@492"
 }
 
 test "a year and its first month lead to the same item, whose thumb is at the year" {

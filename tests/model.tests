@@ -1,0 +1,236 @@
+// Compares whole rails with a slow, plain reading of the rules in NOTES.md, one group of siblings
+// at a time. It shares no code with the package.
+import indexrail { Mark, Rail, Section, Style, lay_out }
+import random
+import ./generated { Case }
+
+// The siblings that have items, and the stretch of the rail that they divide.
+data Group { sections: List<Section>, indexes: List<Size>, is_major: Bool, room: Int, style: Style }
+
+// The sections in `from..to` of a group.
+data Span { from: Int, to: Int }
+
+fn Group.whole(self) -> Span { Span { from: 0, to: @sections.size } }
+
+fn Group.items(self, span: Span) -> Int {
+  @sections[span.from..span.to].sum(each => each.item_count)
+}
+
+// Its fraction of the sections and its fraction of the items, blended over a common denominator.
+fn Group.weight(self, span: Span) -> i128 {
+  percent = @style.proportional_percent
+  i128(span.to - span.from) * @items(@whole()) * (100 - percent)
+    + i128(@items(span)) * @sections.size * percent
+}
+
+fn Group.share(self, span: Span) -> Int { Int(@weight(span) * @room / @weight(@whole())) }
+
+// Each label has a span of its own, and each omitted run has one.
+fn spans_of(has_label: [Bool]) -> List<Span> {
+  var spans = List<Span>()
+  for at, is_labeled in has_label {
+    if is_labeled or at == 0 or has_label[at - 1] {
+      spans.push(Span { from: at, to: at + 1 })
+    } else {
+      spans[spans.size - 1].to += 1
+    }
+  }
+
+  spans
+}
+
+fn Group.mark_room(self, has_label: [Bool], span: Span) -> Int {
+  @style.gap + if has_label[span.from] { @sections[span.from].label_size } else { @style.dot_size }
+}
+
+fn Group.room_used(self, has_label: [Bool], stretch: Span) -> Int {
+  spans_of(has_label)
+    .filter(span => stretch.from <= span.from < stretch.to)
+    .sum(span => @mark_room(has_label, span))
+}
+
+// Whether one more label leaves the marks within the room, and each stretch around it within its
+// share.
+fn Group.can_add(self, has_label: [Bool], at: Int, stretches: [Span]) -> Bool {
+  with_it = List.filled_by(has_label.size, index => has_label[index] or index == at)
+  @room_used(with_it, @whole()) <= @room
+    and (@is_major
+      or stretches
+        .filter(stretch => stretch.from <= at < stretch.to)
+        .all(
+          stretch => @room_used(with_it, stretch)
+            <= max(@share(stretch), @style.dot_size + @style.gap)
+        ))
+}
+
+fn Group.labels(self) -> List<Bool> {
+  count = @sections.size
+  all = List.filled(count, true)
+  all_fit = if @is_major {
+    @room_used(all, @whole()) <= @room
+  } else {
+    spans_of(all).all(span => @mark_room(all, span) <= @share(span))
+  }
+
+  if all_fit { return all }
+
+  var has_label = List.filled(count, false), stretches = List<Span>()
+  if @is_major {
+    for end in [0, count - 1] {
+      if @can_add(has_label, end, []) { has_label[end] = true }
+    }
+  }
+
+  // Every run has its turn, longest first, and they go round again if any was split.
+  var passed_over = List<Span>(), was_split = false
+  loop {
+    runs = spans_of(has_label).filter(run => not has_label[run.from] and not passed_over.has(run))
+    run = runs.min_by(each => -@weight(each)) else {
+      if not was_split { return has_label }
+      passed_over.clear()
+      was_split = false
+      continue
+    }
+
+    fitting = List
+      .filled_by(run.to - run.from, at => run.from + at)
+      .filter(at => @can_add(has_label, at, stretches + [run]))
+    if fitting.min_by(at => @left_beside(run, at)) is some(best) {
+      has_label[best] = true
+      stretches.push(run)
+      was_split = true
+    } else {
+      passed_over.push(run)
+    }
+  }
+}
+
+fn Group.left_beside(self, run: Span, at: Int) -> F64 {
+  above = F64(@weight(Span { from: run.from, to: at }))
+  below = F64(@weight(Span { from: at + 1, to: run.to }))
+  above * above + below * below
+}
+
+// Each span's exact length. Those that would be too short for their marks are held at that, and the
+// rest divide what's left.
+fn Group.lengths(self, has_label: [Bool]) -> List<F64> {
+  spans = spans_of(has_label)
+  var held = List<Span>()
+  loop {
+    free = spans.filter(span => not held.has(span))
+    room = @room - held.sum(span => @mark_room(has_label, span))
+    weight = free.sum(span => @weight(span))
+    too_short = free.filter(span => @weight(span) * room < weight * @mark_room(has_label, span))
+    if too_short.is_empty() {
+      return spans.map(span => if held.has(span) {
+        F64(@mark_room(has_label, span))
+      } else {
+        F64(@weight(span)) * F64(room) / F64(weight)
+      })
+    }
+
+    held.extend(too_short)
+  }
+}
+
+// Checks the marks and items from `start` up to `end`, which belong to the children of `parent`.
+fn check_group(
+  rail: Rail,
+  siblings: [Section],
+  parent: [Size],
+  start: Int,
+  end: Int,
+  style: Style,
+) {
+  group = Group {
+    sections: siblings.filter(section => section.item_count > 0),
+    indexes: List
+      .filled_by(siblings.size, at => Size(at))
+      .filter(at => siblings[at].item_count > 0),
+    is_major: parent.is_empty(),
+    room: end - start,
+    style,
+  }
+
+  has_label = group.labels()
+  marks = rail.marks.filter(mark => mark.path[..mark.path.size - 1] == parent)
+  if group.room_used(has_label, group.whole()) > group.room {
+    expect marks.is_empty()
+    return
+  }
+
+  spans = spans_of(has_label)
+  expect marks.map(mark => (mark.path[parent.size], mark.kind is :label(_), Int(mark.item_count)))
+    == spans.map(span => (group.indexes[span.from], has_label[span.from], group.items(span)))
+
+  var top = start
+  for at, length in group.lengths(has_label) {
+    mark = marks[at]
+    bottom = if marks.get(at + 1) is some(next) {
+      rail.position_of(next.first_item) else panic("it's an item")
+    } else {
+      end
+    }
+
+    expect (F64(bottom - top) - length).abs() < 1.0
+
+    if mark.kind is :dot {
+      expect 0 <= (bottom - style.gap - mark.end()) - (mark.start - top) <= 1
+      check_even_scroll(rail, mark, top, bottom)
+    } else {
+      expect mark.start == top
+      children = group.sections[spans[at].from].children
+      if not children.is_empty() {
+        check_group(rail, children, mark.path, mark.end() + style.gap, bottom, style)
+      }
+
+      if not rail.marks.any(child => child.path[..child.path.size - 1] == mark.path) {
+        check_even_scroll(rail, mark, mark.end(), bottom)
+      }
+    }
+
+    top = bottom
+  }
+}
+
+fn check_even_scroll(rail: Rail, mark: Mark, top: Int, bottom: Int) {
+  for position in top..bottom {
+    expect rail.item_at(position)
+      == mark.first_item + (position - top) * mark.item_count / (bottom - top)
+  }
+}
+
+// A longer rail has room for the second and third levels.
+type Magnification = Int where 1 <= it <= 8
+
+test "every level has the model's labels, dots and spacing" (case: Case, times: Magnification) {
+  length = case.length * times
+  rail = lay_out(case.sections(), length, case.style()) else return
+  check_group(rail, case.sections(), [], 0, length, case.style())
+}
+
+// Generated lists seldom have long groups, or one large section in a crowd.
+test "so do calendars with a few busy days" (seed: u32) {
+  var rng = random.new(seed)
+  var years = List<Section>()
+  for _ in 0..1 + rng.below(2) {
+    var months = List<Section>()
+    for _ in 0..1 + rng.below(6) {
+      var days = List<Section>()
+      for _ in 0..1 + rng.below(31) {
+        days.push(
+          Section("day", 8 + rng.below(3), rng.below(if rng.below(12) == 0 { 2000 } else { 10 }))
+        )
+      }
+
+      months.push(Section.group("month", 10, days))
+    }
+
+    years.push(Section.group("year", 14, months))
+  }
+
+  length = 20 + rng.below(1500)
+  style = Style { proportional_percent: min(rng.below(130), 100) }
+  rail = lay_out(years, length, style) else return
+  check_group(rail, years, [], 0, length, style)
+}
