@@ -12,7 +12,9 @@ fn check(name: Str, sections: [Section], length: Length) {
       "{name}, {length} long, {proportional_percent}%: {rail.marks.size} marks in {took}"
     )
 
-    if rail.marks.is_empty() { panic("there are no marks") }
+    major_items = rail.marks.sum(mark => if mark.path.size == 1 { mark.item_count } else { 0 })
+    if major_items != rail.item_count() { panic("some items have no mark") }
+
     var clear_from = 0
     for mark in rail.marks {
       if mark.start < clear_from or mark.end() > length { panic("a mark is out of place") }
@@ -36,6 +38,10 @@ fn uneven_sections(count: Size) -> List<Section> {
 fn main() {
   wide = uneven_sections(1_000_000)
   for length in [800, 5_000_000, longest_rail] { check("a million siblings", wide, length) }
+
+  // Minor labels are paid for by each stretch around them, which takes more work.
+  one_parent = [Section.group("all", 14, wide)]
+  for length in [800, 5_000_000] { check("a million minor siblings", one_parent, length) }
 
   nested = List.filled_by(1000, at => Section.group("{at}", 14, uneven_sections(1000)))
   for length in [800, 5_000_000] { check("a thousand groups of a thousand", nested, length) }

@@ -43,6 +43,13 @@ test "the speed halves evenly between the caller's own near and far" {
   expect on_rail.move_to(16, -near) == rail.item_at(16)
 }
 
+test "a sparse section moves at half its speed on the rail, at any distance" {
+  // It has an item every 16 pixels. The drag starts in the middle of the first.
+  rail = lay_out([Section("A", 10, 16)], 256) else panic("there are items")
+  var drag = rail.start_drag(0)
+  expect drag.move_to(10 * 32, each(41, 140, 240, 1000)) == 10
+}
+
 test "a fast scrub slows down as it enters a small section" {
   var down = lopsided_rail().start_drag(199), up = lopsided_rail().start_drag(111)
   expect down.move_to(210, 41) == 1_000_000_005

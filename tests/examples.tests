@@ -129,10 +129,15 @@ test "a hundred small sections can't squeeze one that has most of the items" {
   expect picture(rail) == "All@0 Large@18 small@279 •@301"
 }
 
-test "small days become dots too, since only the top level is major" {
-  month = Section.group("May", 10, letters([1, 1, 96, 1, 1]))
-  rail = rail_of([Section.group("2026", 10, [month])], 124, 100)
-  expect picture(rail) == "2026@0 May@12 •@24 C@30 •@118"
+test "small sections become dots at any depth, since only the top level is major" {
+  var sections = letters([1, 1, 96, 1, 1])
+  depth = each(1..=8)
+  for _ in 0..depth { sections = [Section.group("group", 10, sections)] }
+
+  top = 12 * depth
+  rail = rail_of(sections, top + 100, 100)
+  expect rail.marks.size == depth + 3
+  expect picture(rail).ends_with("group@{top - 12} •@{top} C@{top + 6} •@{top + 94}")
 }
 
 test "the blend moves minor labels as it does major ones" {
@@ -157,4 +162,5 @@ test "sections nest to any depth" {
 
 test "a group with too many items is refused" {
   expect Section.group("all", 10, letters([1 << 56, 1])) fails TooManyItems {}
+  expect "{TooManyItems {}}".starts_with("the sections have more than 2^56 items")
 }
