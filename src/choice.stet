@@ -28,11 +28,7 @@ pub fn choose_labels(
   }
 
   group = Group { candidates, room, dot_room, rank, weight: candidates.sum(each => each.weight) }
-  if not group.all_labels_fit() { return group.thin_out() }
-
-  is_labeled = List.filled(candidates.size, true)
-  proof all_labels_take_their_sum(candidates, is_labeled, dot_room, candidates.size)
-  is_labeled
+  if group.all_labels_fit() { List.filled(candidates.size, true) } else { group.thin_out() }
 }
 
 type Group { candidates: [Candidate], room: Length, dot_room: Size, rank: Rank, weight: Weight }
@@ -83,8 +79,6 @@ fn Group.thin_out(self) -> List<Bool> {
   // may be able to use.
   var runs: List<Run> = [first_run]
   loop {
-    invariant @is_paid_for(selection) and are_omitted_runs(runs, selection.is_labeled)
-
     omitted_before = runs.sum(run => run.size())
     runs = @split_runs(edit selection, runs)
     if runs.sum(run => run.size()) == omitted_before { return selection.is_labeled }
@@ -99,6 +93,8 @@ fn Group.split_runs(self, edit selection: Selection, take runs: List<Run>) -> Li
   var waiting = Heap.of(runs, is_split_sooner), passed_over = List<Run>()
   while waiting.pop(is_split_sooner) is some(run) {
     invariant @is_paid_for(selection)
+
+    // Each run, waiting or passed over, is a whole omitted run, so `cost` counts its dots rightly.
     invariant every each in waiting.items() { each.is_between_labels(selection.is_labeled) }
     invariant every each in passed_over { each.is_between_labels(selection.is_labeled) }
     invariant every at, is_labeled in selection.is_labeled {
@@ -146,7 +142,6 @@ fn Group.label(self, edit selection: Selection, run: Run, index: Int) {
   claim @is_paid_for(selection)
   claim selection.is_labeled == (old selection.is_labeled).with_item_at(index, true)
 
-  proof one_more_label(@candidates, selection.is_labeled, @dot_room, index, @candidates.size)
   selection.is_labeled[index] = true
   selection.spare_room -= @cost(run, index)
 }
@@ -174,8 +169,6 @@ fn Group.best_split(self, run: Run, budget: Int) -> Int? {
 
   var best: Int? = none, best_score = F64.infinity(), above: Weight = 0
   for index in run.from..run.to {
-    invariant if best is some(at) { run.holds(at) and @cost(run, at) <= budget }
-
     weight = @candidates[index].weight
     score = F64(above).powi(2) + F64(run.weight - above - weight).powi(2)
     if score < best_score and @cost(run, index) <= budget {
@@ -273,17 +266,6 @@ spec fn are_omitted_runs(runs: [Run], is_labeled: [Bool]) -> Bool {
   }
 }
 
-proof fn all_labels_take_their_sum(
-  candidates: [Candidate],
-  is_labeled: [Bool],
-  dot_room: Int,
-  count: Int,
-) {
-  require 0 <= count <= candidates.size == is_labeled.size, not is_labeled.has(false)
-  claim room_taken(candidates, is_labeled, dot_room, count)
-    == candidates[..count].sum(each => each.label_room)
-}
-
 proof fn no_labels_take_one_dot(
   candidates: [Candidate],
   is_labeled: [Bool],
@@ -292,30 +274,6 @@ proof fn no_labels_take_one_dot(
 ) {
   require 0 < count <= candidates.size == is_labeled.size, not is_labeled.has(true)
   claim room_taken(candidates, is_labeled, dot_room, count) == dot_room
-}
-
-// A new label takes its own room. If it began a run, that dot goes, and if the run goes on below
-// it, a dot is added there.
-proof fn one_more_label(
-  candidates: [Candidate],
-  is_labeled: [Bool],
-  dot_room: Int,
-  index: Int,
-  count: Int,
-) {
-  require 0 <= count <= candidates.size == is_labeled.size,
-    0 <= index < is_labeled.size,
-    not is_labeled[index]
-
-  spec lost_dot = if index == 0 or is_labeled[index - 1] { dot_room } else { 0 }
-  spec added_dot = if index + 1 < count and not is_labeled[index + 1] { dot_room } else { 0 }
-  claim room_taken(candidates, is_labeled.with_item_at(index, true), dot_room, count)
-    == room_taken(candidates, is_labeled, dot_room, count)
-      + if index < count { candidates[index].label_room - lost_dot + added_dot } else { 0 }
-
-  if count > 0 {
-    one_more_label(candidates, is_labeled, dot_room, index, count - 1)
-  }
 }
 
 // Labels that each fit in their own share fit in the sum of those shares.

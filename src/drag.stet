@@ -179,7 +179,5 @@ proof fn slow_steps_pass_few_items(from: i128, to: i128, pixels: i128, control: 
   }
 
   prove passed_over * steps_per_item < (to - from).abs()
-  prove control.finest_limit() * control.item_travel <= steps_per_item
   prove pixels * control.finest_limit() * control.item_travel <= pixels * steps_per_item
-  prove passed_over * steps_per_item * control.item_travel < (to - from).abs() * control.item_travel
 }

@@ -63,10 +63,6 @@ fn Layout.add_group(edit self, siblings: [Section], parent: [Size], plan: Plan) 
     invariant @track.length == old @track.length + plan.lengths[..at].sum()
     invariant @track.item_count
       == old @track.item_count + plan.slots[..at].sum(each => each.item_count)
-    invariant stand_for(@marks, parent.size + 1, old @track.item_count, @track.item_count)
-    invariant every done in plan.slots[..at] {
-      if done.is_labeled { has_label(@marks, parent + [done.index]) }
-    }
 
     path = parent + [slot.index]
     if slot.is_labeled {

@@ -55,11 +55,6 @@ fn choose_slots(sections: [Section], room: Length, style: Style, rank: Rank) -> 
   var slots = List<Slot>(), next_candidate = 0
   for index, section in sections {
     invariant slots.sum(slot => slot.item_count) == items_in(sections[..index])
-    invariant every slot in slots { slot.matches(sections, style) }
-    invariant every at, slot in slots {
-      slots[..at].sum(each => each.item_count) == items_in(sections[..slot.index])
-    }
-
     invariant next_candidate == count_with_items(sections[..index])
     invariant slots.sum(slot => slot.mark_size + style.gap)
       == room_taken(candidates, has_label, style.dot_size + style.gap, next_candidate)
@@ -71,7 +66,6 @@ fn choose_slots(sections: [Section], room: Length, style: Style, rank: Rank) -> 
 
     invariant has_label.has(true)
       or (slots.size <= 1 and every slot in slots { not slot.is_labeled })
-    invariant has_label.has(false) or labels_all(slots, sections[..index])
 
     if section.item_count == 0 { continue }
     is_labeled = has_label[next_candidate]

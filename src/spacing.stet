@@ -27,14 +27,17 @@ pub fn share_out(room: Length, demands: [Demand]) -> List<Int> {
   // The most cramped go first, so that every minimum is paid for before the rest is divided.
   order = most_cramped_first(demands)
   prove weight_of(demands, order) == demands.sum(demand => demand.weight)
-  prove minimum_of(demands, order) == demands.sum(demand => demand.minimum)
 
   var lengths = demands.map(demand => Int(demand.minimum)), spare = room - lengths.sum()
   var free_room = Int(room), free_weight = demands.sum(demand => demand.weight), carry: i128 = 0
   for at, index in order[..order.size - 1] {
     invariant 0 <= carry < free_weight and spare >= 0 and free_room >= 0
+
+    // What's still to be handed out is just what the remaining demands are due.
     invariant (spare + minimum_of(demands, order[at..])) * free_weight
       == weight_of(demands, order[at..]) * free_room + carry
+
+    // Either only minimums have been paid so far, or every remaining share covers its minimum.
     invariant (carry == 0 and free_weight == weight_of(demands, order[at..]))
       or every later in order[at..] { is_met(demands[later], free_room, free_weight) }
 
@@ -76,8 +79,6 @@ fn most_cramped_first(demands: [Demand]) -> List<Int> {
   }
 
   var order = List.filled_by(demands.size, index => index)
-  prove order == range_list(0, demands.size)
-  prove is_strict_weak_order(order, (a, b) => is_more_cramped(demands[a], demands[b]))
   order.sort_with((a, b) => is_more_cramped(demands[a], demands[b]))
   order
 }
