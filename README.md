@@ -68,13 +68,20 @@ Lengths and sizes go up to 2^31 - 1, and a label or a dot is at least 1. Passing
 For every rail that `lay_out` returns:
 - Moving down the rail never moves backward in the list, and every touch lands on an item that exists. Both hold for a drag too, at any distance.
 - Touching any part of a label lands on exactly the first item of its section. A drag that has stayed near the rail gives the same items as a touch.
-- Labels and dots never overlap, keep their gaps and stay on the rail. That the chosen marks fit in their room is checked on every call, and would panic if they didn't.
+- Labels and dots never overlap, keep their gaps and stay on the rail. The labels that are chosen always fit in their room, along with their dots.
+- If the rail is long enough for one dot and its gap, every item belongs to a major label or dot. If it's long enough for the labels of all the major sections that have items, with their gaps, they're all shown, whatever minor ones there are.
 - A minor label or dot is shown only when its parent's label is.
-- Touching the thumb of a touched item lands on that item again, and a later item's thumb is never higher.
-- At the finest control, a move of one pixel skips no item.
+- An item's thumb is at the first position that leads to it, or else to the nearest item before it. A later item's thumb is never higher.
+- At the finest control, a move of one pixel skips no item, and a longer move takes at least `item_travel` for each item that it passes over. Off the rail, every move along it makes some progress, until the list ends.
+
+These proofs are about calls that return. They don't say which labels are shown when not all fit, or that a minor one is shown at all, or how the room is divided, or how much progress a drag makes.
 
 ## What's only tested
-- Which labels are chosen: all the major ones if they fit, and never fewer because of a minor one.
-- That the room follows the blend, and that each omitted run has one dot, which leads into it.
-- That a drag gets slower with distance, and still reaches every item.
-- That no call panics or runs forever. The largest tests have a million sections, which are laid out in under a second, and a thousand levels of nesting.
+- Which labels are chosen when not all fit, and which minor ones are. That includes that a minor label never costs a major one its place on such a rail, and that a crowd of small minor sections keeps to its share.
+- That the room follows the blend, that each omitted run has one dot of `dot_size` in its middle, and that the list scrolls evenly through a section. These and the choice of labels are compared with a plain model, on generated lists of three levels.
+- How fast a drag is at each distance, and that it gets slower farther out, with the default control and with others.
+- The defaults, and the example above.
+- That no call panics or runs forever. The largest tests have a million sections and a thousand levels of nesting. Each is laid out in under a second, though no test fails if it's slower. Layout recurses for each level that it shows, so tens of thousands of levels could overflow the stack.
+
+## What's checked at run time
+The ranges of the numbers that you pass, and any index or arithmetic that the compiler hasn't proved safe. A failed check panics.
