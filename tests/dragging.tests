@@ -50,6 +50,18 @@ test "a sparse section moves at half its speed on the rail, at any distance" {
   expect drag.move_to(10 * 32, each(41, 140, 240, 1000)) == 10
 }
 
+test "sliding off a rail of crowded years halves the speed" {
+  // Each year has 26 pixels: 18 for its label, and 8 for a dot that stands for its months.
+  year = Section.group("year", 14, List.filled(12, Section("month", 10, 1000)))
+  rail = lay_out(List.filled(25, year), 650) else panic("there are items")
+  years_passed = [0, 41].map(distance => {
+    var drag = rail.start_drag(0)
+    drag.move_to(270, distance) / year.item_count
+  })
+
+  expect years_passed == [10, 5]
+}
+
 test "a fast scrub slows down as it enters a small section" {
   var down = lopsided_rail().start_drag(199), up = lopsided_rail().start_drag(111)
   expect down.move_to(210, 41) == 1_000_000_005
