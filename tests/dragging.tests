@@ -144,6 +144,30 @@ test "at its finest, a scrub visits every item in turn, both ways" (
   }
 }
 
+test "just off the rail, a finger travels twice as far to reach any section" (case: Case) {
+  rail = case.rail() else return
+
+  // No speed has halved yet at a distance of 1.
+  control = FineControl { near: 0, far: 0x7fff_ffff }
+  (end, beyond) = each((0, -5000), (rail.length(), rail.length() + 5000))
+  direction = (end - beyond).sign()
+
+  // This runs the list right up against that end, and each move below goes back from there.
+  var at_end = rail.start_drag(end, control)
+  _ = at_end.move_to(beyond, 1)
+
+  for mark in rail.marks.filter(mark => mark.first_item > 0) {
+    on_rail = ((rail.position_of(mark.first_item) else panic("it's an item")) - end).abs()
+
+    // A pixel stops where it enters a section, so each mark on the way may take one more.
+    for (travel, has_crossed) in [(2 * on_rail - 1, false), (2 * on_rail + rail.marks.size, true)] {
+      var drag = copy at_end
+      is_below = drag.move_to(beyond + direction * travel, 1) >= mark.first_item
+      expect (is_below == (direction > 0)) == has_crossed
+    }
+  }
+}
+
 type Reach = Int where 1 <= it <= 400
 type ItemTravel = Int where 1 <= it <= 20
 
