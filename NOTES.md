@@ -22,4 +22,4 @@
 - The list holds still while a finger crosses a label, and scrolls evenly through the section in the space below it.
 - A parent's label and its first child's lead to the same item, whose thumb is at the parent's.
 - Moving only sideways never moves the list.
-- Just off the rail, a drag moves at half of the section's average speed on it. The speed keeps halving with distance, down to single items.
+- Just off the rail, a drag moves at half of the section's average speed on it. A parent's label counts as part of the first mark below it. The speed keeps halving with distance, down to single items.

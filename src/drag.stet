@@ -103,7 +103,7 @@ fn Drag.scrub(edit self, travel: i128, beyond_near: i128) {
     invariant pixels_left == travel.abs() or @step != old @step
     invariant if travel > 0 { @step >= old @step } else { @step <= old @step }
 
-    band = @track.band_of(@item())
+    band = @track.whole_band_of(@item())
     exit = if travel > 0 { @step_below(band) } else { step_above(band) }
     if exit == @step { return }  // That's an end of the list.
 

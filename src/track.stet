@@ -117,9 +117,13 @@ fn Track.first_position_past(self, item: Int) -> Int {
   low
 }
 
-pub fn Track.band_of(self, item: Int) -> Band {
+// Returns the band that has the item, joined to the bands above it that have no items of their own.
+// Those lead to its first item, so a finger on the rail has to cross them too.
+pub fn Track.whole_band_of(self, item: Int) -> Band {
   require 0 <= item < @item_count
   claim result.first_item <= item < result.end_item() <= @item_count
 
-  @bands[@bands.partition_point(band => band.end_item() <= item)]
+  own = @bands[@bands.partition_point(band => band.end_item() <= item)]
+  start = @bands[@bands.partition_point(band => band.first_item < own.first_item)].start
+  Band { ..own, start, length: own.end() - start, hold: own.start + own.hold - start }
 }
