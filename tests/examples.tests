@@ -129,6 +129,21 @@ test "a hundred small sections can't squeeze one that has most of the items" {
   expect picture(rail) == "All@0 Large@18 small@279 •@301"
 }
 
+// The room that the busy day gets in a month of quiet ones, which have 10 items each.
+fn room_of_busy_day(day: Size, item_count: Size, room: Int) -> Int {
+  days = List.filled_by(31, at => Section("day", 10, if at == day { item_count } else { 10 }))
+  style = Style { proportional_percent: 100 }
+  rail = lay_out([Section.group("May", 14, days)], 18 + room, style) else panic("there are items")
+  top = rail.position_of(10 * day) else panic("it's an item")
+  bottom = rail.position_of(10 * day + item_count) else panic("it's an item")
+  bottom - top
+}
+
+test "the labels of quiet days take no room from a busy one" {
+  expect room_of_busy_day(15, 600, 810) == 540  // It has two thirds of the items.
+  expect room_of_busy_day(29, 100, 320) == 80   // It has a quarter of them.
+}
+
 test "small sections become dots at any depth, since only the top level is major" {
   var sections = letters([1, 1, 96, 1, 1])
   depth = each(1..=8)
