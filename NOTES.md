@@ -3,7 +3,7 @@
 ## Open questions
 - **Should an empty section have a label?** It has no first item for a touch to land on, so it gets no label, no dot and no room.
 - **What if a finger comes back to the rail after fine control?** The list is then no longer level with it, so landing on the label under it could move the list backward as the finger moves down. Never moving backward wins: the list waits until the finger has caught up with it.
-- **May a major label bend the spacing?** Yes: "keeps major labels first" is read to mean that a tiny year keeps its label at the cost of a huge year's room. A minor label has to be paid for by the stretch of rail that it's in, whose share covers all the marks there, so a crowd of small months can't squeeze a large one.
+- **May a major label bend the spacing?** Yes: "keeps major labels first" is read to mean that a tiny year keeps its label at the cost of a huge year's room. A minor label may not: a crowd of small months keeps to its share, or to the room of one dot.
 
 ## Rules that always hold
 1. Moving down the rail never moves backward in the list, however far from the rail the finger is.
@@ -18,6 +18,8 @@
 - A section holds either items or other sections. Top-level labels are major, and all the others are minor.
 - Spacing is blended among siblings. A section's children divide the room below its label, in the same column.
 - When not all major labels fit, the first and last are tried first. Then, at any level, the longest omitted run is split by a label, preferring large and central sections, until no more fit.
+- A minor section is large if its own share is enough for its label. A small one gets no label while its run has a large one with a greater share.
+- A minor label has to fit, with the marks already there, in the share of each run that was split to reach it. A crowd of small sections gets one share, and its labels and dots divide that.
 - A run of omitted siblings has one dot. It goes without only if the rail, or the room below its parent's label, is too short for a dot.
 - The list holds still while a finger crosses a label, and scrolls evenly through the section in the space below it.
 - A parent's label and its first child's lead to the same item, whose thumb is at the parent's.

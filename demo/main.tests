@@ -5,9 +5,9 @@ test "the demo's finger ends up moving by single photos" {
   code = with Console = edit stdout, Log = FakeLog.new() { main() }
   expect code == 0
   expect stdout.out.utf8_lossy().ends_with("""
-    Moving to 202, 180 away from the rail, shows photo 22900.
-    Moving to 210, 240 away from the rail, shows photo 22901.
-    Its thumb is at 182.
+    Moving to 202, 180 away from the rail, shows photo 23270.
+    Moving to 210, 240 away from the rail, shows photo 23271.
+    Its thumb is at 180.
 
     """)
 }

@@ -1,5 +1,5 @@
 // Chooses which of a group of sibling sections get a label. Each run of the others costs one dot.
-import ./spacing { Weight }
+import ./spacing { Weight, fits_in_share }
 import ./units { Length }
 
 // `label_room` includes the gap below the label.
@@ -7,7 +7,8 @@ pub data Candidate { label_room: Size, weight: Weight } where weight > 0
 
 // A major label may take room from anywhere on the rail. A minor one has to fit, along with the
 // marks already there, in the share of the run that it splits and of each run that this came from,
-// so that a crowd of small sections can't squeeze a large one.
+// so that a crowd of small sections can't squeeze a large one. A section is large if its own share
+// is enough for its label.
 pub type Rank = major | minor
 
 // Returns, for each candidate, whether it gets a label. If any does, the labels and dots fit in
@@ -52,8 +53,12 @@ fn Group.all_labels_fit(self) -> Bool {
 
   match @rank {
     :major => @candidates.sum(each => each.label_room) <= @room
-    :minor => @candidates.all(each => each.label_room <= @share_of(each.weight))
+    :minor => @candidates.all(each => @is_large(each))
   }
+}
+
+fn Group.is_large(self, candidate: Candidate) -> Bool {
+  fits_in_share(candidate.label_room, candidate.weight, @room, @weight)
 }
 
 // Starts with one dot for everything, and keeps splitting the heaviest run with a label.
@@ -167,11 +172,16 @@ fn Group.charge_stretches(self, edit stretches: List<Stretch>, run: Run, index: 
 fn Group.best_split(self, run: Run, budget: Int) -> Int? {
   claim if result is some(index) { run.holds(index) and @cost(run, index) <= budget }
 
+  // A small minor section waits for any heavier, large one, whose share would pay for its label.
+  heaviest_large = if @rank is :major { 0 } else { @heaviest_large(run) }
+
   var best: Int? = none, best_score = F64.infinity(), above: Weight = 0
   for index in run.from..run.to {
     weight = @candidates[index].weight
     score = F64(above).powi(2) + F64(run.weight - above - weight).powi(2)
-    if score < best_score and @cost(run, index) <= budget {
+    if score < best_score
+        and @cost(run, index) <= budget
+        and (weight >= heaviest_large or @is_large(@candidates[index])) {
       best = index
       best_score = score
     }
@@ -180,6 +190,16 @@ fn Group.best_split(self, run: Run, budget: Int) -> Int? {
   }
 
   best
+}
+
+// The greatest weight of a large section in the run, or 0 if it has none.
+fn Group.heaviest_large(self, run: Run) -> Weight {
+  var heaviest: Weight = 0
+  for candidate in @candidates[run.from..run.to] {
+    if candidate.weight > heaviest and @is_large(candidate) { heaviest = candidate.weight }
+  }
+
+  heaviest
 }
 
 // How much more room than its one dot a run may take up when it's split.
@@ -280,7 +300,7 @@ proof fn no_labels_take_one_dot(
 proof fn shares_fit(candidates: [Candidate], room: Int, weight: Int) {
   require room >= 0
   claim if weight > 0
-      and every each in candidates { each.label_room <= each.weight * room / weight } {
+      and every each in candidates { weight * each.label_room <= each.weight * room } {
     candidates.sum(each => each.label_room) * weight <= candidates.sum(each => each.weight) * room
   }
 

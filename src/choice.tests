@@ -34,6 +34,11 @@ test "a run's share pays for all the minor labels in it, and not for each one af
   expect chosen([105] + List.filled(20, 1), 100, :minor) == "AB..................."
 }
 
+test "a small minor section isn't labeled with the share of a large one that doesn't fit" {
+  expect chosen([1, 500, 1], 17, :minor) == "..."
+  expect chosen([1, 500, 1], 18, :minor) == ".B."
+}
+
 test "a label that's longer than the rail doesn't hide the others" {
   candidates = [900, 10, 10].map(label_room => Candidate { label_room, weight: 1 })
   expect choose_labels(candidates, 100, 4, each(Rank.all)) == [false, true, true]

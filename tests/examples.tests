@@ -126,7 +126,7 @@ test "a hundred small sections can't squeeze one that has most of the items" {
   children = [Section("Large", 10, 1000)] + List.filled(100, Section("small", 10, 1))
   rail = lay_out([Section.group("All", 14, children)], 318, Style { proportional_percent: 100 })
     else panic("there are items")
-  expect picture(rail) == "All@0 Large@18 small@279 •@301"
+  expect picture(rail) == "All@0 Large@18 small@291 •@307"
 }
 
 // The room that the busy day gets in a month of quiet ones, which have 10 items each.

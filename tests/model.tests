@@ -25,6 +25,20 @@ fn Group.weight(self, span: Span) -> i128 {
 
 fn Group.share(self, span: Span) -> Int { Int(@weight(span) * @room / @weight(@whole())) }
 
+fn Group.is_large(self, at: Int) -> Bool {
+  @sections[at].label_size + @style.gap <= @share(Span { from: at, to: at + 1 })
+}
+
+// Whether a small minor section has to wait for a heavier, large one in its run.
+fn Group.has_to_wait(self, at: Int, run: Span) -> Bool {
+  weight = @weight(Span { from: at, to: at + 1 })
+  not @is_major
+    and not @is_large(at)
+    and List.filled_by(run.to - run.from, i => run.from + i).any(other => {
+      @is_large(other) and @weight(Span { from: other, to: other + 1 }) > weight
+    })
+}
+
 // Each label has a span of its own, and each omitted run has one.
 fn spans_of(has_label: [Bool]) -> List<Span> {
   var spans = List<Span>()
@@ -94,7 +108,7 @@ fn Group.labels(self) -> List<Bool> {
 
     fitting = List
       .filled_by(run.to - run.from, at => run.from + at)
-      .filter(at => @can_add(has_label, at, stretches + [run]))
+      .filter(at => @can_add(has_label, at, stretches + [run]) and not @has_to_wait(at, run))
     if fitting.min_by(at => @left_beside(run, at)) is some(best) {
       has_label[best] = true
       stretches.push(run)
@@ -111,25 +125,46 @@ fn Group.left_beside(self, run: Span, at: Int) -> F64 {
   above * above + below * below
 }
 
+// The spans that get a share of the group's room: each major mark, each large minor label, and each
+// crowd of other minor marks.
+fn Group.pools(self, has_label: [Bool]) -> List<Span> {
+  var pools = List<Span>(), was_alone = true
+  for span in spans_of(has_label) {
+    is_alone = @is_major or (has_label[span.from] and @is_large(span.from))
+    if is_alone or was_alone { pools.push(span) } else { pools[pools.size - 1].to = span.to }
+    was_alone = is_alone
+  }
+
+  pools
+}
+
 // Each span's exact length. Those that would be too short for their marks are held at that, and the
 // rest divide what's left.
-fn Group.lengths(self, has_label: [Bool]) -> List<F64> {
-  spans = spans_of(has_label)
+fn Group.lengths(self, has_label: [Bool], spans: [Span], all_room: Int) -> List<F64> {
   var held = List<Span>()
   loop {
     free = spans.filter(span => not held.has(span))
-    room = @room - held.sum(span => @mark_room(has_label, span))
+    room = all_room - held.sum(span => @room_used(has_label, span))
     weight = free.sum(span => @weight(span))
-    too_short = free.filter(span => @weight(span) * room < weight * @mark_room(has_label, span))
+    too_short = free.filter(span => @weight(span) * room < weight * @room_used(has_label, span))
     if too_short.is_empty() {
       return spans.map(span => if held.has(span) {
-        F64(@mark_room(has_label, span))
+        F64(@room_used(has_label, span))
       } else {
         F64(@weight(span)) * F64(room) / F64(weight)
       })
     }
 
     held.extend(too_short)
+  }
+}
+
+// Checks that neighboring spans divide their room rightly. `tops` has where each span begins, by
+// its first section, and where the group ends.
+fn Group.check_lengths(self, has_label: [Bool], spans: [Span], tops: Map<Int, Int>) {
+  room = tops[spans[spans.size - 1].to] - tops[spans[0].from]
+  for at, length in @lengths(has_label, spans, room) {
+    expect (F64(tops[spans[at].to] - tops[spans[at].from]) - length).abs() < 1.0
   }
 }
 
@@ -163,17 +198,20 @@ fn check_group(
   expect marks.map(mark => (mark.path[parent.size], mark.kind is :label(_), Int(mark.item_count)))
     == spans.map(span => (group.indexes[span.from], has_label[span.from], group.items(span)))
 
-  var top = start
-  for at, length in group.lengths(has_label) {
-    mark = marks[at]
-    bottom = if marks.get(at + 1) is some(next) {
-      rail.position_of(next.first_item) else panic("it's an item")
-    } else {
-      end
-    }
+  var tops = Map.of_pairs([(0, start), (has_label.size, end)])
+  for at in 1..spans.size {
+    tops[spans[at].from] = rail.position_of(marks[at].first_item) else panic("it's an item")
+  }
 
-    expect (F64(bottom - top) - length).abs() < 1.0
+  pools = group.pools(has_label)
+  group.check_lengths(has_label, pools, tops)
+  for pool in pools {
+    group.check_lengths(has_label, spans.filter(span => pool.from <= span.from < pool.to), tops)
+  }
 
+  for at, mark in marks {
+    top = tops[spans[at].from]
+    bottom = tops[spans[at].to]
     if mark.kind is :dot {
       expect 0 <= (bottom - style.gap - mark.end()) - (mark.start - top) <= 1
       check_even_scroll(rail, mark, top, bottom)
@@ -188,8 +226,6 @@ fn check_group(
         check_even_scroll(rail, mark, mark.end(), bottom)
       }
     }
-
-    top = bottom
   }
 }
 
