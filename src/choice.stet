@@ -99,8 +99,10 @@ fn Group.split_runs(self, edit selection: Selection, take runs: List<Run>) -> Li
   while waiting.pop(is_split_sooner) is some(run) {
     invariant @is_paid_for(selection)
 
-    // Each run, waiting or passed over, is a whole omitted run, so `cost` counts its dots rightly.
+    // Each waiting run is a whole omitted run, so `cost` counts its dots rightly.
     invariant every each in waiting.items() { each.is_between_labels(selection.is_labeled) }
+
+    // So is each run that's passed over, which may get another turn.
     invariant every each in passed_over { each.is_between_labels(selection.is_labeled) }
     invariant every at, is_labeled in selection.is_labeled {
       runs_over(waiting.items(), at) + runs_over(passed_over, at) == if is_labeled { 0 } else { 1 }
