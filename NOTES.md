@@ -2,8 +2,9 @@
 
 ## Open questions
 - **Should an empty section have a label?** It has no first item for a touch to land on, so it gets no label, no dot and no room.
-- **What if a finger comes back to the rail after fine control?** The list is then no longer level with it, so landing on the label under it could move the list backward as the finger moves down. Never moving backward wins: the list waits until the finger has caught up with it.
-- **May a major label bend the spacing?** Yes: "keeps major labels first" is read to mean that a tiny year keeps its label at the cost of a huge year's room. A minor label may not: a crowd of small months keeps to its share, or to the room of one dot.
+- **What if a finger comes back to the rail after fine control?** The list is then no longer level with it, so landing on the label under it could move the list backward as the finger moves down. Never moving backward wins: the list waits until the finger has caught up with it. So a finger can cross a label without landing on its section, and if the finger is ahead of the list, its first move on the rail jumps there. The alternative is to jump on return, even backward.
+- **May a major label bend the spacing?** Yes: "keeps major labels first" is read to mean that a tiny year keeps its label at the cost of a huge year's room. On a full rail that leaves nothing to blend: of 50 years in 600 pixels, one with 99% of the items gets 26. The alternative is to treat them as minor labels, where a crowd of small months keeps to its share, or to the room of one dot.
+- **Should the rail's last pixel lead to the last item?** It doesn't if the last section has more items than pixels. With 1000 items in 100 pixels, it leads to item 988, and the last item and its thumb are at position 100, just off the end. The alternative is to end the last section's scroll one pixel sooner.
 
 ## Rules that always hold
 1. Moving down the rail never moves backward in the list, however far from the rail the finger is.
