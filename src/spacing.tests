@@ -24,6 +24,11 @@ test "a crowd pays for its own minimums, as far as it can" {
   expect share_out_by_crowd(40, demands, [false, true, true]) == [20, 10, 10]
 }
 
+test "a size fits in a share that's exactly enough, and not in one that's a fraction short" {
+  expect fits_in_share(14, 7, 48, 24)
+  expect not fits_in_share(14, 7, 47, 24)
+}
+
 test "odd pixels are spread evenly" {
   expect spaced(9, [5, 5, 5, 5, 5, 5], 0, 1) == [1, 2, 1, 2, 1, 2]
 }

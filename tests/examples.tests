@@ -122,6 +122,19 @@ test "a large month keeps its room, and its small neighbors become dots" {
   expect picture(rail_of(two_years(), 200, 100)) == "2025@0 A@22 B@34 C@47 2026@60 •@82 B@88 •@194"
 }
 
+test "a month whose share is exactly enough for its label keeps it" {
+  // Jan and Apr are each due 14 of the 48 pixels below the year's label.
+  year = Section.group("2026", 14, [
+    Section("Jan", 10, 20),
+    Section("Feb", 10, 10),
+    Section("Mar", 10, 10),
+    Section("Apr", 10, 20),
+  ])
+
+  rail = lay_out([year], 66) else panic("there are items")
+  expect picture(rail) == "2026@0 Jan@18 •@38 Apr@52"
+}
+
 test "a hundred small sections can't squeeze one that has most of the items" {
   children = [Section("Large", 10, 1000)] + List.filled(100, Section("small", 10, 1))
   rail = lay_out([Section.group("All", 14, children)], 318, Style { proportional_percent: 100 })
