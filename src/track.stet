@@ -9,14 +9,22 @@ pub fn Band.end(self) -> Int { @start + @length }
 
 pub fn Band.end_item(self) -> Int { @first_item + @item_count }
 
-pub fn Band.item_at(self, position: Int) -> Int {
+// Spreading items evenly leaves a band's last few with no pixel, if there are more items than
+// pixels. The last band has nothing below it to reach them by, so it ends right on its last item.
+pub fn Band.item_at(self, position: Int, is_last: Bool) -> Int {
   require @start <= position < @end()
   claim @first_item <= result <= max(@first_item, @end_item() - 1)
   claim if position < @start + @hold { result == @first_item }
 
   past_hold = position - @start - @hold
   if past_hold < 0 { return @first_item }
-  @first_item + Int(i128(past_hold) * @item_count / (@length - @hold))
+  pixels = @length - @hold
+  if is_last and @item_count > pixels {
+    if pixels == 1 { return @end_item() - 1 }
+    return @first_item + Int(i128(past_hold) * (@item_count - 1) / (pixels - 1))
+  }
+
+  @first_item + Int(i128(past_hold) * @item_count / pixels)
 }
 
 // Bands that cover the rail and the list, both in order and with nothing left out.
@@ -55,19 +63,23 @@ pub fn Track.push(edit self, length: Extent, hold: Length, item_count: Size) {
 // label, leads to the first item below it.
 pub spec fn Track.is_complete(self) -> Bool { @bands.last() is some(band) and band.item_count > 0 }
 
-// A finger can slide off either end of the rail, which leads to that end of the list.
+// A finger can slide off either end of the rail, which leads to that end of the list. If the rail
+// has only one pixel, that leads to the first item.
 pub fn Track.item_at(self, position: Int) -> Int {
   proved require @is_complete()
   claim 0 <= result < @item_count
   claim if position <= 0 { result == 0 }
   claim if position >= @length { result == @item_count - 1 }
   claim every band in @bands {
-    if band.start <= position < band.end() { result == band.item_at(position) }
+    if position > 0 and band.start <= position < band.end() {
+      result == band.item_at(position, is_last: band.end() == @length)
+    }
   }
 
-  if position < 0 { return 0 }
+  if position <= 0 { return 0 }
   if position >= @length { return @item_count - 1 }
-  @bands[@bands.partition_point(band => band.end() <= position)].item_at(position)
+  band = @bands[@bands.partition_point(each => each.end() <= position)]
+  band.item_at(position, is_last: band.end() == @length)
 }
 
 pub proof fn never_runs_backward(track: Track, upper: Int, lower: Int) {

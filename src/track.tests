@@ -29,7 +29,14 @@ test "a position off either end leads to that end of the list" {
 test "the longest rail and list don't overflow" {
   var track = Track.new()
   track.push(0x7fff_ffff, 0x3fff_ffff, 1 << 56)
-  expect track.item_at(0x7fff_fffe) == (1 << 56) - (1 << 26)
+  expect track.item_at(0x7fff_fffd) == (1 << 56) - (1 << 26) - 2
+  expect track.item_at(0x7fff_fffe) == (1 << 56) - 1
+
+  // The same band, but no longer the last.
+  var followed = Track.new()
+  followed.push(0x7fff_fffe, 0x3fff_fffe, (1 << 56) - 1)
+  followed.push(1, 0, 1)
+  expect followed.item_at(0x7fff_fffd) == (1 << 56) - (1 << 26) - 1
 }
 
 test "items never run backward" (shapes: List<Shape>) {

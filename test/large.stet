@@ -25,6 +25,9 @@ fn check(name: Str, sections: [Section], length: Length) {
       clear_from = mark.end()
     }
 
+    // The default gap keeps any label off the last pixel.
+    if rail.item_at(length - 1) != rail.item_count() - 1 { panic("the last pixel stops short") }
+
     var drag = rail.start_drag(0)
     if drag.move_to(Int.max_value(), 240) != rail.item_count() - 1 { panic("a drag stops short") }
   }

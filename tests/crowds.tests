@@ -1,7 +1,7 @@
 // Measures the room that crowds of small minor sections get, whichever labels they're given.
 import indexrail { Percent, Section, Style, lay_out }
 import random
-import ./generated { Gap, MarkSize }
+import ./generated { Gap, MarkSize, bottom_of, top_of }
 
 // The children of one parent, and the room below its label.
 data Family { children: List<Section>, room: Int, style: Style }
@@ -44,8 +44,8 @@ fn Family.check_crowds(self) {
   for to in 0..=@children.size {
     if to < @children.size and not @is_large(to) { continue }
     if @is_smaller_than_neighbors(from, to) and labeled.any(at => from <= at < to) {
-      start = max(rail.position_of(@items(0, from)) else panic("it's an item"), top)
-      end = rail.position_of(@items(0, to)) else rail.length()
+      start = max(top_of(rail, @items(0, from)), top)
+      end = bottom_of(rail, @items(0, to))
       expect end - start <= max(@share(from, to) + 1, @style.dot_size + @style.gap)
     }
 

@@ -1,5 +1,5 @@
 import indexrail { FineControl, Rail, Section, Style, lay_out }
-import ./generated { Case }
+import ./generated { Case, top_of }
 
 // Its labels are at 0, 100 and 200.
 fn lopsided_rail() -> Rail {
@@ -157,7 +157,7 @@ test "just off the rail, a finger travels twice as far to reach any section" (ca
   _ = at_end.move_to(beyond, 1)
 
   for mark in rail.marks.filter(mark => mark.first_item > 0) {
-    on_rail = ((rail.position_of(mark.first_item) else panic("it's an item")) - end).abs()
+    on_rail = (top_of(rail, mark.first_item) - end).abs()
 
     // A pixel stops where it enters a section, so each mark on the way may take one more.
     for (travel, has_crossed) in [(2 * on_rail - 1, false), (2 * on_rail + rail.marks.size, true)] {

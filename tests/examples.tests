@@ -86,7 +86,7 @@ test "an empty section has no mark" {
 test "a rail that's too short for any mark still scrolls" {
   rail = rail_of(letters([50, 50]), 5, 50)
   expect rail.marks.is_empty()
-  expect List.filled_by(6, at => rail.item_at(at)) == [0, 20, 40, 60, 80, 99]
+  expect List.filled_by(6, at => rail.item_at(at)) == [0, 24, 49, 74, 99, 99]
 }
 
 test "there's no rail without items or length" {

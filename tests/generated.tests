@@ -48,6 +48,19 @@ pub fn Case.style(self) -> Style {
 
 pub fn Case.rail(self) -> Rail? { lay_out(@sections(), @length, @style()) }
 
+// Where the room of the mark that begins with this item starts. That's the item's thumb, except
+// that a last dot of one pixel leads past its first item.
+pub fn top_of(rail: Rail, first_item: Int) -> Int {
+  var position = rail.position_of(first_item) else panic("it's an item")
+  while rail.item_at(position) < first_item { position += 1 }
+  position
+}
+
+// Where the room of the mark that ends just before this item ends.
+pub fn bottom_of(rail: Rail, end_item: Int) -> Int {
+  if end_item == rail.item_count() { rail.length() } else { top_of(rail, end_item) }
+}
+
 pub data Entry { path: List<Size>, label_size: Int, own_items: Int }
 
 // Lists every section in the list's order, without asking the package anything.

@@ -1,8 +1,8 @@
 // Compares whole rails with a slow, plain reading of the rules in NOTES.md, one group of siblings
 // at a time. It shares no code with the package.
-import indexrail { Mark, Rail, Section, Style, lay_out }
+import indexrail { Rail, Section, Style, lay_out }
 import random
-import ./generated { Case }
+import ./generated { Case, top_of }
 
 // The siblings that have items, and the stretch of the rail that they divide.
 data Group { sections: List<Section>, indexes: List<Size>, is_major: Bool, room: Int, style: Style }
@@ -191,6 +191,10 @@ fn check_group(
   marks = rail.marks.filter(mark => mark.path[..mark.path.size - 1] == parent)
   if group.room_used(has_label, group.whole()) > group.room {
     expect marks.is_empty()
+    if group.is_major {
+      check_even_scroll(rail, 0, group.items(group.whole()), start, end)
+    }
+
     return
   }
 
@@ -199,9 +203,7 @@ fn check_group(
     == spans.map(span => (group.indexes[span.from], has_label[span.from], group.items(span)))
 
   var tops = Map.of_pairs([(0, start), (has_label.size, end)])
-  for at in 1..spans.size {
-    tops[spans[at].from] = rail.position_of(marks[at].first_item) else panic("it's an item")
-  }
+  for at in 1..spans.size { tops[spans[at].from] = top_of(rail, marks[at].first_item) }
 
   pools = group.pools(has_label)
   group.check_lengths(has_label, pools, tops)
@@ -214,7 +216,7 @@ fn check_group(
     bottom = tops[spans[at].to]
     if mark.kind is :dot {
       expect 0 <= (bottom - style.gap - mark.end()) - (mark.start - top) <= 1
-      check_even_scroll(rail, mark, top, bottom)
+      check_even_scroll(rail, mark.first_item, mark.item_count, top, bottom)
     } else {
       expect mark.start == top
       children = group.sections[spans[at].from].children
@@ -223,16 +225,27 @@ fn check_group(
       }
 
       if not rail.marks.any(child => child.path[..child.path.size - 1] == mark.path) {
-        check_even_scroll(rail, mark, mark.end(), bottom)
+        check_even_scroll(rail, mark.first_item, mark.item_count, mark.end(), bottom)
       }
     }
   }
 }
 
-fn check_even_scroll(rail: Rail, mark: Mark, top: Int, bottom: Int) {
-  for position in top..bottom {
-    expect rail.item_at(position)
-      == mark.first_item + (position - top) * mark.item_count / (bottom - top)
+fn check_even_scroll(rail: Rail, first_item: Int, items: Int, top: Int, bottom: Int) {
+  pixels = bottom - top
+  ends_on_last_item = bottom == rail.length() and items > pixels
+  for k in 0..pixels {
+    item = if top + k == 0 {
+      0
+    } else if not ends_on_last_item {
+      k * items / pixels
+    } else if pixels == 1 {
+      items - 1
+    } else {
+      k * (items - 1) / (pixels - 1)
+    }
+
+    expect rail.item_at(top + k) == first_item + item
   }
 }
 
@@ -269,4 +282,15 @@ test "so do calendars with a few busy days" (seed: u32) {
   style = Style { proportional_percent: min(rng.below(130), 100) }
   rail = lay_out(years, length, style) else return
   check_group(rail, years, [], 0, length, style)
+}
+
+// Generated rails seldom end in a stretch of a pixel or two, or one with about an item a pixel.
+test "so do the shortest rails" {
+  months = List.filled(each(1, 3), Section("month", each(1, 3), each(1..=5)))
+  years = List.filled(each(1..=3), Section.group("year", each(1, 2), months))
+  style = Style { dot_size: 1, gap: each(0, 1) }
+  for length in 1..=16 {
+    rail = lay_out(years, length, style) else panic("there are items")
+    check_group(rail, years, [], 0, length, style)
+  }
 }

@@ -1,6 +1,6 @@
 // Tries the rules on generated lists, using only what a caller can see.
 import indexrail { Mark, Rail, Section, lay_out }
-import ./generated { Case, Entry }
+import ./generated { Case, Entry, bottom_of }
 
 fn items_before(outline: [Entry], path: [Size]) -> Int {
   outline.sum(entry => if entry.path[..] < path { entry.own_items } else { 0 })
@@ -95,8 +95,7 @@ test "children go unmarked only if there's no room for a dot" (case: Case) {
   for mark in rail.marks {
     has_children = outline.any(entry => parent_of(entry.path) == mark.path)
     if mark.kind is :label(_) and has_children and marks_under(rail, mark.path).is_empty() {
-      // The next band begins where its first item does.
-      end = rail.position_of(mark.first_item + mark.item_count) else case.length
+      end = bottom_of(rail, mark.first_item + mark.item_count)
       expect end - mark.end() < case.dot_size + 2 * case.gap
     }
   }

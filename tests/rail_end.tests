@@ -1,0 +1,78 @@
+// The end of the rail: where its last scrolling stretch leads, and where the last items' thumbs go.
+import indexrail { Rail, Section, Style, lay_out }
+import ./generated { Case }
+
+const terminal = Style { dot_size: 1, gap: 0 }
+
+fn rail_of(sections: [Section], length: Int, style: Style = Style {}) -> Rail {
+  lay_out(sections, length, style) else panic("there are items")
+}
+
+fn three_days() -> List<Section> { ["Mon", "Tue", "Wed"].map(day => Section(day, 1, 50_000)) }
+
+fn items_at(rail: Rail, positions: [Int]) -> List<Int> { positions.map(at => rail.item_at(at)) }
+
+fn is_last_pixel_labeled(rail: Rail) -> Bool {
+  rail.marks.any(mark => mark.kind is :label(_) and mark.end() == rail.length())
+}
+
+test "a crowded last section scrolls from its first item to its last" {
+  rail = rail_of([Section("A", 10, 1000)], 100)
+  expect items_at(rail, [10, 11, 55, 98, 99, 100]) == [0, 11, 505, 987, 999, 999]
+  expect rail.position_of(998) == 98
+  expect rail.position_of(999) == 99
+}
+
+test "a terminal's bottom row leads to the last line of a log" {
+  rail = rail_of(three_days(), 24, terminal)
+  expect rail.marks.map(mark => Int(mark.start)) == [0, 8, 16]
+  expect items_at(rail, [15, 17, 20, 23]) == [92_857, 100_000, 124_999, 149_999]
+  expect rail.position_of(149_999) == 23
+
+  var drag = rail.start_drag(16)
+  expect drag.move_to(23, 0) == 149_999
+}
+
+test "a label on the last pixel still leads to its first item" {
+  rail = rail_of(three_days(), 3, terminal)
+  expect rail.marks[2].kind == :label("Wed") and rail.marks[2].start == 2
+  expect items_at(rail, [2, 3]) == [100_000, 149_999]
+}
+
+test "a last dot scrolls through all of its room, even with an empty section after it" {
+  months = List.filled(12, Section("month", 10, 100))
+  rail = rail_of([Section.group("2026", 14, months), Section("2027", 14, 0)], 30)
+  expect rail.marks.map(mark => (mark.kind, Int(mark.start))) == [(:label("2026"), 0), (:dot, 20)]
+  expect items_at(rail, [18, 24, 29]) == [0, 654, 1199]
+}
+
+test "a sparse last section gives each item an equal part of its room" {
+  rail = rail_of([Section("A", 10, 3)], 100)
+  expect items_at(rail, [39, 40, 69, 70, 99]) == [0, 1, 1, 2, 2]
+  expect rail.position_of(2) == 70
+}
+
+test "a stretch of one pixel leads to the last item, unless it's at position 0" {
+  sections = [Section("A", 10, 1000)]
+  expect rail_of(sections, 1, each(Style {}, terminal)).item_at(0) == 0
+  expect items_at(rail_of(sections, 2), [0, 1]) == [0, 999]
+  expect items_at(rail_of(sections, 11, Style { gap: 1 }), [9, 10]) == [0, 999]
+}
+
+test "so does a last dot of one pixel, which leaves its first item no pixel" {
+  rail = rail_of(three_days(), 2, terminal)
+  expect rail.marks.map(mark => (mark.kind, Int(mark.start))) == [(:label("Mon"), 0), (:dot, 1)]
+  expect items_at(rail, [0, 1]) == [0, 149_999]
+  expect rail.position_of(50_000) == 0
+}
+
+test "the last pixel leads to the last item, unless a label covers it or it's the only one" (
+  case: Case,
+) {
+  rail = case.rail() else return
+  if case.length == 1 or is_last_pixel_labeled(rail) { return }
+  expect rail.item_at(case.length - 1) == rail.item_count() - 1
+
+  var drag = rail.start_drag(0)
+  expect drag.move_to(case.length - 1, 40) == rail.item_count() - 1
+}
