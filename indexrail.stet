@@ -73,15 +73,18 @@ pub fn Rail.item_at(self, position: Int) -> Int {
   @track.item_at(position)
 }
 
-// Returns where to draw the thumb for an item, from 0 to the rail's length, or none if the list has
-// no such item. That's the first position that leads to the item, or if none does, to the nearest
-// one before it.
+// Returns where to draw the thumb for an item, from 0 to the rail's length less one, or none if the
+// list has no such item. That's the first of those positions that leads to the item, or if none
+// does, to the nearest one before it.
 pub fn Rail.position_of(self, item: Int) -> Int? {
   claim (result is not none) == (0 <= item < @item_count())
+  claim if result is some(thumb) { 0 <= thumb < @length() }
   claim if result is some(thumb) {
     @item_at(thumb) <= item
       and (every above in 0..thumb { @item_at(above) < @item_at(thumb) })
-      and every other: Int { @item_at(other) <= @item_at(thumb) or @item_at(other) > item }
+      and every other in 0..@length() {
+        @item_at(other) <= @item_at(thumb) or @item_at(other) > item
+      }
   }
 
   if 0 <= item < @item_count() { @track.position_of(item) } else { none }
@@ -123,7 +126,9 @@ pub proof fn moving_down_never_moves_backward(rail: Rail, upper: Int, lower: Int
   track.never_runs_backward(rail.track, upper, lower)
 }
 
+// Past the end of the rail, that takes a last pixel that leads to the last item.
 pub proof fn touching_the_thumb_stays_on_its_item(rail: Rail, position: Int) {
+  require position < rail.length() or rail.item_at(rail.length() - 1) == rail.item_count() - 1
   claim rail.position_of(rail.item_at(position)) is some(thumb)
     and rail.item_at(thumb) == rail.item_at(position)
 }
@@ -132,5 +137,5 @@ pub proof fn scrolling_forward_never_raises_the_thumb(rail: Rail, earlier: Int, 
   require 0 <= earlier <= later < rail.item_count()
   claim rail.position_of(earlier) is some(upper)
     and rail.position_of(later) is some(lower)
-    and 0 <= upper <= lower <= rail.length()
+    and 0 <= upper <= lower < rail.length()
 }

@@ -87,13 +87,13 @@ pub proof fn never_runs_backward(track: Track, upper: Int, lower: Int) {
   claim track.item_at(upper) <= track.item_at(lower)
 }
 
-// Returns the first position that leads to the item. Where there are more items than pixels, most
-// have no such position, and share that of the nearest item before them that has one.
+// Returns the first position on the rail that leads to the item. Where there are more items than
+// pixels, most have no such position, and share that of the nearest item before them that has one.
 pub fn Track.position_of(self, item: Int) -> Int {
   proved require @is_complete() and 0 <= item < @item_count
-  claim 0 <= result <= @length and @item_at(result) <= item
+  claim 0 <= result < @length and @item_at(result) <= item
   claim every other in 0..result { @item_at(other) < @item_at(result) }
-  claim every other: Int {
+  claim every other in 0..@length {
     if @item_at(other) <= item { @item_at(other) <= @item_at(result) }
   }
 
@@ -101,18 +101,18 @@ pub fn Track.position_of(self, item: Int) -> Int {
   @first_position_past(nearest - 1)
 }
 
-// Returns the first position that leads beyond the item, or `length + 1` if none does. Searching
-// `item_at` itself keeps the two mappings from rounding differently.
+// Returns the first position that leads beyond the item, or `length` if none on the rail does.
+// Searching `item_at` itself keeps the two mappings from rounding differently.
 fn Track.first_position_past(self, item: Int) -> Int {
   proved require @is_complete()
-  claim 0 <= result <= @length + 1
-  claim every position in 0..=@length { (@item_at(position) > item) == (position >= result) }
+  claim 0 <= result <= @length
+  claim every position in 0..@length { (@item_at(position) > item) == (position >= result) }
 
-  var low = 0, high = @length + 1
+  var low = 0, high = @length
   while low < high {
-    invariant 0 <= low <= high <= @length + 1
+    invariant 0 <= low <= high <= @length
     invariant low == 0 or @item_at(low - 1) <= item
-    invariant high > @length or @item_at(high) > item
+    invariant high == @length or @item_at(high) > item
 
     middle = (low + high) / 2
     if @item_at(middle) > item { high = middle } else { low = middle + 1 }
@@ -122,7 +122,7 @@ fn Track.first_position_past(self, item: Int) -> Int {
     never_runs_backward(self, position, low - 1)
   }
 
-  prove every position in low..=@length { @item_at(position) > item } by {
+  prove every position in low..@length { @item_at(position) > item } by {
     never_runs_backward(self, low, position)
   }
 

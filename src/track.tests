@@ -55,7 +55,7 @@ test "an item's position is the one that a scan finds" (shapes: List<Shape>, pic
   track = track_of(shapes)
   item = Int(pick) % track.item_count
   var best = 0
-  for position in 0..=track.length {
+  for position in 0..track.length {
     if track.item_at(best) < track.item_at(position) <= item { best = position }
   }
 

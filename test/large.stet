@@ -28,6 +28,9 @@ fn check(name: Str, sections: [Section], length: Length) {
     // The default gap keeps any label off the last pixel.
     if rail.item_at(length - 1) != rail.item_count() - 1 { panic("the last pixel stops short") }
 
+    thumb = rail.position_of(rail.item_count() - 1) else panic("the last item has no thumb")
+    if thumb >= length { panic("a thumb is off the rail") }
+
     var drag = rail.start_drag(0)
     if drag.move_to(Int.max_value(), 240) != rail.item_count() - 1 { panic("a drag stops short") }
   }

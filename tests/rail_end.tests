@@ -33,10 +33,11 @@ test "a terminal's bottom row leads to the last line of a log" {
   expect drag.move_to(23, 0) == 149_999
 }
 
-test "a label on the last pixel still leads to its first item" {
+test "a label on the last pixel still leads to its first item, and has the last item's thumb" {
   rail = rail_of(three_days(), 3, terminal)
   expect rail.marks[2].kind == :label("Wed") and rail.marks[2].start == 2
   expect items_at(rail, [2, 3]) == [100_000, 149_999]
+  expect rail.position_of(149_999) == 2
 }
 
 test "a last dot scrolls through all of its room, even with an empty section after it" {
@@ -66,6 +67,11 @@ test "so does a last dot of one pixel, which leaves its first item no pixel" {
   expect rail.position_of(50_000) == 0
 }
 
+test "a rail of one pixel has every thumb at 0" {
+  rail = rail_of([Section("A", 10, 1000)], 1, each(Style {}, terminal))
+  expect rail.position_of(each(0, 1, 999)) == 0
+}
+
 test "the last pixel leads to the last item, unless a label covers it or it's the only one" (
   case: Case,
 ) {
@@ -75,4 +81,19 @@ test "the last pixel leads to the last item, unless a label covers it or it's th
 
   var drag = rail.start_drag(0)
   expect drag.move_to(case.length - 1, 40) == rail.item_count() - 1
+}
+
+test "the last item's thumb is on the rail, at the first position that gets as far as any" (
+  case: Case,
+) {
+  rail = case.rail() else return
+  items = List.filled_by(case.length, position => rail.item_at(position))
+  expect rail.position_of(rail.item_count() - 1) == items.find(items[case.length - 1])
+}
+
+test "a touch past the end agrees with its thumb, apart from the two exceptions" (case: Case) {
+  rail = case.rail() else return
+  if case.length == 1 or is_last_pixel_labeled(rail) { return }
+  item = rail.item_at(case.length)
+  expect rail.position_of(item) is some(thumb) and rail.item_at(thumb) == item
 }

@@ -103,7 +103,7 @@ test "children go unmarked only if there's no room for a dot" (case: Case) {
 
 test "the thumb for a touched item leads to the same item" (case: Case) {
   rail = case.rail() else return
-  for position in 0..=case.length {
+  for position in 0..case.length {
     item = rail.item_at(position)
     expect rail.position_of(item) is some(thumb)
       and thumb <= position
