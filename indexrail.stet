@@ -44,6 +44,11 @@ pub fn lay_out(sections: [Section], length: Length, style: Style = Style {}) -> 
       and are_true_to(rail.marks, sections)
   }
 
+  // The last pixel leads to the last item, unless a label covers it or it's the only pixel.
+  claim if succeeds and result is some(rail) and length > 1 and not rail.has_label_at(length - 1) {
+    rail.item_at(length - 1) == items_in(sections) - 1
+  }
+
   // A rail with no marks would keep all of those rules, so these say what has to be shown.
   claim if succeeds and result is some(rail) and style.dot_size + style.gap <= length {
     stand_for(rail.marks, 1, 0, items_in(sections))
@@ -64,7 +69,7 @@ pub fn Rail.length(self) -> Int { @track.length }
 pub fn Rail.item_count(self) -> Int { @track.item_count }
 
 // Returns the item that a touch leads to. Above the rail that's the first item, and from its length
-// on it's the last.
+// on it's the last. So is the last pixel's, unless a label covers it or it's the only pixel.
 pub fn Rail.item_at(self, position: Int) -> Int {
   claim 0 <= result < @item_count()
   claim if position <= 0 { result == 0 }
@@ -116,6 +121,12 @@ pub spec fn Rail.leads_where_marks_say(self) -> Bool {
         :dot => mark.first_item <= @item_at(position) < mark.first_item + mark.item_count
       }
     }
+  }
+}
+
+pub spec fn Rail.has_label_at(self, position: Int) -> Bool {
+  any mark in @marks {
+    mark.kind is :label(_) and mark.start <= position < mark.start + mark.size
   }
 }
 

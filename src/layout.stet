@@ -29,7 +29,12 @@ pub fn Layout.new(sections: [Section], item_count: Size, length: Extent, style: 
   claim result.track.is_complete()
     and result.track.length == length
     and result.track.item_count == item_count
-  claim result.marks.is_empty() or result.is_aligned()
+  claim if result.marks.is_empty() {
+    every band in result.track.bands { band.hold == 0 }
+  } else {
+    result.is_aligned()
+  }
+
   claim are_true_to(result.marks, sections)
   claim if style.dot_size + style.gap <= length { stand_for(result.marks, 1, 0, item_count) }
   claim if room_for_labels(sections, style) <= length { label_every_major(result.marks, sections) }
@@ -134,8 +139,8 @@ spec fn lies_in(mark: Mark, band: Band, style: Style) -> Bool {
     and mark.end() + style.gap <= band.end()
     and mark.first_item == band.first_item
     and match mark.kind {
-      :label(_) => mark.end() <= band.start + band.hold
-      :dot => mark.item_count == band.item_count and mark.item_count > 0
+      :label(_) => mark.start == band.start and mark.size == band.hold
+      :dot => band.hold == 0 and mark.item_count == band.item_count and mark.item_count > 0
     }
 }
 

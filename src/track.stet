@@ -15,6 +15,9 @@ pub fn Band.item_at(self, position: Int, is_last: Bool) -> Int {
   require @start <= position < @end()
   claim @first_item <= result <= max(@first_item, @end_item() - 1)
   claim if position < @start + @hold { result == @first_item }
+  claim if is_last and position == @end() - 1 and @hold < @length and @item_count > 0 {
+    result == @end_item() - 1
+  }
 
   past_hold = position - @start - @hold
   if past_hold < 0 { return @first_item }
