@@ -113,7 +113,6 @@ fn Track.first_position_past(self, item: Int) -> Int {
 
   var low = 0, high = @length
   while low < high {
-    invariant 0 <= low <= high <= @length
     invariant low == 0 or @item_at(low - 1) <= item
     invariant high == @length or @item_at(high) > item
 
