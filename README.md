@@ -46,8 +46,8 @@ Positions and sizes are whole numbers, from 0 at the top of the rail. Use any un
 |-|-|
 | `lay_out(sections, length, style)` | A `Rail`, or none if there are no items or the length is 0. Call it again when either changes. |
 | `rail.marks` | The labels and dots from top to bottom, each with its `kind`, `start`, `size`, `first_item`, `item_count`, and the `path` of indexes to its section. |
-| `rail.item_at(position)` | The item for a touch. Above the rail that's the first, and from its length on it's the last. |
-| `rail.position_of(item)` | The first position that leads to the item, or else to the nearest item before it. For the last item, that may be `length` itself, just past the last pixel. It's none if there's no such item. |
+| `rail.item_at(position)` | The item for a touch. At 0 and above the rail that's the first, and from its length on it's the last. The last pixel leads to the last item too, unless a label covers it or it's the only pixel. |
+| `rail.position_of(item)` | Where to draw the thumb, from 0 to `length - 1`. That's the first of those positions that leads to the item, or else to the nearest item before it. It's none if there's no such item. |
 | `rail.start_drag(position, control)` | A `Drag` to keep until the finger lifts or the rail is laid out again. |
 | `drag.move_to(position, distance)` | The item to show after a move. |
 
@@ -67,18 +67,20 @@ Lengths and sizes go up to 2^31 - 1, and a label or a dot is at least 1. Passing
 ## What's proved
 For every rail that `lay_out` returns:
 - Moving down the rail never moves backward in the list, and every touch lands on an item that exists. Both hold for a drag too, at any distance.
-- Touching any part of a label lands on exactly the first item of its section. A drag that has stayed near the rail gives the same items as a touch. One that comes back from fine control may not, until the finger has caught up with the list.
+- Touching any part of a label lands on exactly the first item of its section.
+- Touching the last pixel leads to the last item, unless a label covers it or it's the only pixel.
+- A drag that has stayed near the rail gives the same items as a touch. One that comes back from fine control may not, until the finger has caught up with the list.
 - Labels and dots never overlap, keep their gaps and stay on the rail. The labels that are chosen always fit in their room, along with their dots.
 - If the rail is long enough for one dot and its gap, every item belongs to a major label or dot. If it's long enough for the labels of all the major sections that have items, with their gaps, they're all shown, whatever minor ones there are.
 - A minor label or dot is shown only when its parent's label is.
-- An item's thumb is at the first position that leads to it, or else to the nearest item before it. A later item's thumb is never higher.
+- Every item's thumb is on the rail, at the first position there that leads to it, or else to the nearest item before it. A later item's thumb is never higher.
 - At the finest control, a move of one pixel skips no item, and a longer move takes at least `item_travel` for each item that it passes over. Off the rail, every move along it counts for at least a fraction of an item, until the list ends.
 
 These proofs are about calls that return. They don't say which labels are shown when not all fit, or that a minor one is shown at all, or how the room is divided, or how fast a drag is, beyond that limit at the finest.
 
 ## What's only tested
 - Which labels are chosen when not all fit, and which minor ones are. That includes that a minor label never costs a major one its place on such a rail, and that a crowd of small minor sections keeps to its share, or to the room of one dot.
-- That the room follows the blend, that each omitted run has one dot of `dot_size` in its middle, and that the list scrolls evenly through a section. These and the choice of labels are compared with a plain model, on generated lists of three levels.
+- That the room follows the blend, that each omitted run has one dot of `dot_size` in its middle, and that the list scrolls evenly through a section, including the last one. These and the choice of labels are compared with a plain model, on generated lists of three levels and on the shortest rails.
 - How fast a drag is at each distance, that it's slower off the rail than on it at every level of nesting, and that it gets slower farther out, with the default control and with others.
 - The defaults, and the example above.
 - That no call panics or runs forever. The largest tests have a million sections and a thousand levels of nesting. Each is laid out in under a second, though no test fails if it's slower. Layout recurses for each level that it shows, so tens of thousands of levels could overflow the stack. They also take seconds, and so do dots that are thousands of times the size of the labels.
