@@ -1,7 +1,7 @@
 # Notes
 
 ## Rules that always hold
-1. Moving down the rail never moves backward in the list, however far from the rail the finger is.
+1. Moving down the rail never moves backward in the list, however far from the rail the finger is. That includes the section zone, and the way in or out of it.
 2. Touching any part of a label lands on exactly the first item of its section.
 3. Labels and dots never overlap, and never hang off the rail.
 4. A minor label is shown only when its parent's label is shown too.
@@ -10,10 +10,13 @@
 7. Far enough from the rail, a finger can stop on any item, however large its section is.
 8. The last pixel leads to the last item, unless a label covers it or it's the only pixel. That holds for a touch, and for a drag that has stayed near the rail.
 9. Every item's thumb is on the rail, from 0 to its length less one.
+10. A step lands on exactly the first item of a section, and passes over no section of its level that has items, labeled or not.
+11. Every section that's named for an item holds that item.
+12. No lookup or step goes through all the sections, and nor does a move of any length in the section zone.
 
 ## Other rules
 - A section holds either items or other sections. Top-level labels are major, and all the others are minor.
-- An empty section has no mark and no room, since it has no first item for a touch to land on.
+- An empty section has no mark and no room, and is never named or stopped at, since it has no first item. It still has its index in a path.
 - Spacing is blended among siblings. A section's children divide the room below its label, in the same column.
 - A major label may bend the spacing, even where that leaves nothing to blend. A tiny year keeps its label at the cost of a huge year's room.
 - When not all major labels fit, the first and last are tried first. Then, at any level, the longest omitted run is split by a label, preferring large and central sections, until no more fit.
@@ -25,5 +28,9 @@
 - Position 0 leads to the first item, even on a rail of one pixel.
 - A parent's label and its first child's lead to the same item, whose thumb is at the parent's.
 - Moving only sideways never moves the list.
-- When a finger comes back from fine control, never moving backward wins, and the list waits until the finger has caught up with it. So that finger can cross a label without landing on its section, and if it's ahead of the list, its first move on the rail jumps there.
-- Just off the rail, a drag moves at half of the section's average speed on it. A parent's label counts as part of the first mark below it. The speed keeps halving with distance, down to single items.
+- When a finger comes back from fine control or the section zone, never moving backward wins, and the list waits until the finger has caught up with it. So that finger can cross a label without landing on its section, and if it's ahead of the list, its first move on the rail jumps there.
+- Just off the rail, unless that's in the section zone, a drag moves at half of the section's average speed on it. A parent's label counts as part of the first mark below it. The speed keeps halving with distance, down to single items.
+- A path with a negative index leads to no section. A level deeper than the list's is the same as no level.
+- A section reach that's at most `near` is allowed, and makes no zone.
+- All of a move's travel counts at the distance where it ends. Changing sides within the zone keeps the tally.
+- After a step, fine control starts from the middle of that item. A step with no stop to go to changes nothing, not even how far fine control has got through an item.
