@@ -68,6 +68,8 @@ pub fn Rail.length(self) -> Int { @track.length }
 
 pub fn Rail.item_count(self) -> Int { @track.item_count }
 
+fn Rail.has_item(self, item: Int) -> Bool { 0 <= item < @item_count() }
+
 // Returns the item that a touch leads to. Above the rail that's the first item, and from its length
 // on it's the last. So is the last pixel's, unless a label covers it or it's the only pixel.
 pub fn Rail.item_at(self, position: Int) -> Int {
@@ -93,6 +95,15 @@ pub fn Rail.position_of(self, item: Int) -> Int? {
   }
 
   if 0 <= item < @item_count() { @track.position_of(item) } else { none }
+}
+
+// Returns the index in `marks` of the mark to highlight for an item, which is the innermost label
+// or dot that includes it. It's none if the list has no such item, or the rail has no marks.
+pub fn Rail.mark_of(self, item: Int) -> Int? {
+  if @marks.is_empty() or not @has_item(item) { return none }
+
+  // A label comes before its children's marks, and if it has any, they include all of its items.
+  @marks.partition_point(mark => mark.first_item <= item) - 1
 }
 
 // Starts following a finger that has touched the rail. Pass each later touch event to `move_to`.

@@ -84,3 +84,22 @@ fn Leaf.entry(self, path: [Size], child_count: Int) -> Entry {
     own_items: if child_count == 0 { @item_count() } else { 0 },
   }
 }
+
+pub fn items_before(outline: [Entry], path: [Size]) -> Int {
+  outline.sum(entry => if entry.path[..] < path { entry.own_items } else { 0 })
+}
+
+pub fn items_under(outline: [Entry], path: [Size]) -> Int {
+  outline.sum(entry => if entry.path.first_items(path.size) == path { entry.own_items } else { 0 })
+}
+
+// The items at and beside each place where a section begins or ends. Some of them don't exist.
+pub fn Case.edge_items(self) -> List<Int> {
+  var items: List<Int> = [-1, 0, 1], end = 0
+  for entry in @outline().filter(entry => entry.own_items > 0) {
+    end += entry.own_items
+    items.extend([end - 1, end, end + 1])
+  }
+
+  items
+}

@@ -1,14 +1,6 @@
 // Tries the rules on generated lists, using only what a caller can see.
 import indexrail { Mark, Rail, Section, lay_out }
-import ./generated { Case, Entry, bottom_of }
-
-fn items_before(outline: [Entry], path: [Size]) -> Int {
-  outline.sum(entry => if entry.path[..] < path { entry.own_items } else { 0 })
-}
-
-fn items_under(outline: [Entry], path: [Size]) -> Int {
-  outline.sum(entry => if entry.path.first_items(path.size) == path { entry.own_items } else { 0 })
-}
+import ./generated { Case, bottom_of, items_before, items_under }
 
 fn parent_of(path: [Size]) -> [Size] { path[..path.size - 1] }
 
