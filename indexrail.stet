@@ -8,6 +8,7 @@ pub module
 
 import ./src/drag
 import ./src/layout { Layout, are_true_to, label_every_major, stand_for }
+import ./src/outline { Outline }
 import ./src/section { count_items, items_in }
 import ./src/slots { room_for_labels }
 import ./src/spacing
@@ -18,6 +19,7 @@ pub type Length = units.Length
 pub type Extent = units.Extent
 pub type Percent = spacing.Percent
 pub type Section = section.Section
+pub type SectionInfo = outline.SectionInfo
 pub type TooManyItems = section.TooManyItems
 pub type Style = slots.Style
 pub type Mark = layout.Mark
@@ -28,6 +30,7 @@ pub type FineControl = drag.FineControl
 pub type Rail {
   pub readonly marks: List<Mark>,  // From top to bottom.
   track: Track,
+  outline: Outline,
 }
   claim @track.is_complete()
 
@@ -61,7 +64,7 @@ pub fn lay_out(sections: [Section], length: Length, style: Style = Style {}) -> 
   item_count = count_items(sections)
   if item_count == 0 or length == 0 { return none }
   Layout { marks, track, .. } = Layout.new(sections, item_count, length, style)
-  Rail { marks, track }
+  Rail { marks, track, outline: Outline.new(sections) }
 }
 
 pub fn Rail.length(self) -> Int { @track.length }
@@ -96,6 +99,16 @@ pub fn Rail.position_of(self, item: Int) -> Int? {
 
   if 0 <= item < @item_count() { @track.position_of(item) } else { none }
 }
+
+// Returns the sections that hold an item, labeled or not, from the major to the innermost. It's
+// none if the list has no such item.
+pub fn Rail.sections_of(self, item: Int) -> List<SectionInfo>? {
+  if @has_item(item) { @outline.sections_of(item) } else { none }
+}
+
+// Returns the section at a path such as a mark's, or none if the path is empty, or leads to no
+// section or to an empty one.
+pub fn Rail.section_at(self, path: [Int]) -> SectionInfo? { @outline.section_at(path) }
 
 // Returns the index in `marks` of the mark to highlight for an item, which is the innermost label
 // or dot that includes it. It's none if the list has no such item, or the rail has no marks.

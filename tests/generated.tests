@@ -1,5 +1,5 @@
 // Generated lists of up to three levels, and a plain account of where their sections begin.
-import indexrail { Percent, Rail, Section, Style, lay_out }
+import indexrail { Percent, Rail, Section, SectionInfo, Style, lay_out }
 
 pub type MarkSize = Int where 1 <= it <= 24
 pub type Gap = Int where 0 <= it <= 6
@@ -91,6 +91,17 @@ pub fn items_before(outline: [Entry], path: [Size]) -> Int {
 
 pub fn items_under(outline: [Entry], path: [Size]) -> Int {
   outline.sum(entry => if entry.path.first_items(path.size) == path { entry.own_items } else { 0 })
+}
+
+// Lists the sections that have items, each before its children.
+pub fn Case.sections_with_items(self) -> List<SectionInfo> {
+  outline = @outline()
+  outline.filter(entry => items_under(outline, entry.path) > 0).map(entry => SectionInfo {
+    name: entry.path.map(index => "{index}").join("/"),
+    path: entry.path,
+    first_item: items_before(outline, entry.path),
+    item_count: items_under(outline, entry.path),
+  })
 }
 
 // The items at and beside each place where a section begins or ends. Some of them don't exist.
