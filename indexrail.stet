@@ -12,6 +12,7 @@ import ./src/outline { Outline }
 import ./src/section { count_items, items_in }
 import ./src/slots { room_for_labels }
 import ./src/spacing
+import ./src/stops { Stops }
 import ./src/track { Track }
 import ./src/units
 
@@ -20,6 +21,7 @@ pub type Extent = units.Extent
 pub type Percent = spacing.Percent
 pub type Section = section.Section
 pub type SectionInfo = outline.SectionInfo
+pub type Level = stops.Level
 pub type TooManyItems = section.TooManyItems
 pub type Style = slots.Style
 pub type Mark = layout.Mark
@@ -31,6 +33,7 @@ pub type Rail {
   pub readonly marks: List<Mark>,  // From top to bottom.
   track: Track,
   outline: Outline,
+  stops: Stops,
 }
   claim @track.is_complete()
 
@@ -64,7 +67,8 @@ pub fn lay_out(sections: [Section], length: Length, style: Style = Style {}) -> 
   item_count = count_items(sections)
   if item_count == 0 or length == 0 { return none }
   Layout { marks, track, .. } = Layout.new(sections, item_count, length, style)
-  Rail { marks, track, outline: Outline.new(sections) }
+  all_sections = Outline.new(sections)
+  Rail { marks, track, stops: Stops.new(all_sections.stops(), item_count), outline: all_sections }
 }
 
 pub fn Rail.length(self) -> Int { @track.length }
@@ -117,6 +121,17 @@ pub fn Rail.mark_of(self, item: Int) -> Int? {
 
   // A label comes before its children's marks, and if it has any, they include all of its items.
   @marks.partition_point(mark => mark.first_item <= item) - 1
+}
+
+// Returns the nearest stop after an item, or none if there's no such stop or item. A level's stops
+// are the first items of the sections at that level or an outer one. With no level, they all count.
+pub fn Rail.next_stop(self, item: Int, level: Level? = none) -> Int? {
+  if @has_item(item) { @stops.step(item, 1, level) } else { none }
+}
+
+// Returns the nearest stop before an item, which from the middle of a section is its beginning.
+pub fn Rail.previous_stop(self, item: Int, level: Level? = none) -> Int? {
+  if @has_item(item) { @stops.step(item, -1, level) } else { none }
 }
 
 // Starts following a finger that has touched the rail. Pass each later touch event to `move_to`.

@@ -1,5 +1,6 @@
 // The rail's own record of every section, labeled or not, and of where each begins in the list.
 import ./section { Section }
+import ./stops { Level, Stop }
 
 // A section that has items, and its place in the list.
 pub data SectionInfo {
@@ -13,7 +14,7 @@ pub data SectionInfo {
 // nothing has to recurse, however deep the sections go.
 pub type Outline { groups: List<Group> }
 
-type Group { entries: List<Entry> }
+type Group { level: Level, entries: List<Entry> }
 
 // `children` is the index of their group.
 type Entry { name: Text, first_item: Size, item_count: Size, children: Size? }
@@ -25,10 +26,10 @@ fn Entry.info(self, take path: List<Size>) -> SectionInfo {
 }
 
 // The sections that a group is made from.
-type Source { siblings: [Section], first_item: Size }
+type Source { siblings: [Section], level: Level, first_item: Size }
 
 pub fn Outline.new(sections: [Section]) -> Outline {
-  var sources: List<Source> = [Source { siblings: sections, first_item: 0 }]
+  var sources: List<Source> = [Source { siblings: sections, level: 1, first_item: 0 }]
   var groups = List<Group>()
   while groups.size < sources.size {
     source = sources[groups.size]
@@ -38,7 +39,7 @@ pub fn Outline.new(sections: [Section]) -> Outline {
       var children: Size? = none
       if not section.children.is_empty() {
         children = sources.size
-        sources.push(Source { siblings: section.children, first_item })
+        sources.push(Source { siblings: section.children, level: source.level + 1, first_item })
       }
 
       entries.push(Entry {
@@ -51,7 +52,7 @@ pub fn Outline.new(sections: [Section]) -> Outline {
       first_item += section.item_count
     }
 
-    groups.push(Group { entries })
+    groups.push(Group { level: source.level, entries })
   }
 
   Outline { groups }
@@ -78,4 +79,18 @@ pub fn Outline.sections_of(self, item: Int) -> List<SectionInfo> {
     holders.push(entries[index].info(path))
     group = entries[index].children else return holders
   }
+}
+
+// Returns a stop for each section that has items.
+pub fn Outline.stops(self) -> List<Stop> {
+  var stops = List<Stop>()
+  for group in @groups {
+    for entry in group.entries {
+      if entry.item_count > 0 {
+        stops.push(Stop { item: entry.first_item, level: group.level })
+      }
+    }
+  }
+
+  stops
 }

@@ -5,6 +5,7 @@ pub type MarkSize = Int where 1 <= it <= 24
 pub type Gap = Int where 0 <= it <= 6
 pub type RailLength = Int where 1 <= it <= 500
 pub type Magnitude = Int where 0 <= it <= 9
+pub type Depth = Int where 1 <= it <= 4
 
 // Counts range from 0 to billions, so that siblings differ enormously.
 pub data Leaf { label_size: MarkSize, count: u8, magnitude: Magnitude }
@@ -102,6 +103,13 @@ pub fn Case.sections_with_items(self) -> List<SectionInfo> {
     first_item: items_before(outline, entry.path),
     item_count: items_under(outline, entry.path),
   })
+}
+
+// The first items of the sections at a level or an outer one, in order and with repeats.
+pub fn Case.stops(self, level: Depth?) -> List<Int> {
+  @sections_with_items()
+    .filter(section => section.path.size <= (level else 3))
+    .map(section => Int(section.first_item))
 }
 
 // The items at and beside each place where a section begins or ends. Some of them don't exist.
