@@ -138,7 +138,7 @@ pub fn Rail.previous_stop(self, item: Int, level: Level? = none) -> Int? {
 pub fn Rail.start_drag(self, position: Int, control: FineControl = FineControl {}) -> Drag {
   claim result.item() == @item_at(position) and drag.follows(result, @track, position, control)
 
-  drag.start(@track, position, control)
+  drag.start(@track, @stops, position, control)
 }
 
 // The rest of this file states the rules, and is only used by proofs.

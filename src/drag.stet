@@ -1,5 +1,7 @@
 // Follows a finger. On the rail, the list goes to where the finger points. Away from it, the list
-// moves by how far the finger has, and the farther away, the more slowly.
+// moves by how far the finger has, and the farther away, the more slowly. In between, there
+// may be a zone where it goes section by section.
+import ./stops { Level, Stops }
 import ./track { Band, Track }
 import ./units { Extent, Length }
 
@@ -11,21 +13,40 @@ pub data FineControl {
   far: Length = 240,
   // At the finest, a finger has to travel at least this far for each item.
   item_travel: Extent = 8,
-} where near < far
+  // Beyond `near` and up to this distance is the section zone, where the list moves from stop to
+  // stop.
+  section_reach: Length = 0,
+  // In that zone, a finger has to travel this far for each stop.
+  section_travel: Extent = 12,
+  // The level whose stops those are. With none, every section counts.
+  level: Level? = none,
+} where near < far and section_reach < far
+
+fn FineControl.is_in_zone(self, distance: Int) -> Bool {
+  @near < i128(distance).abs() <= @section_reach
+}
 
 // Slow moves add up, because items are divided into steps. There are enough that one item in a band
 // as long as the longest rail still has a speed above 0.
 const steps_per_item: i128 = 1 << 40
 
-// It keeps its own copy of the track, so that it can be stored between touch events.
-pub type Drag { track: Track, control: FineControl, position: Int, step: i128 }
+// It keeps its own copy of the track and the stops, so that it can be stored between touch events.
+pub type Drag {
+  track: Track,
+  stops: Stops,
+  control: FineControl,
+  position: Int,
+  step: i128,
+  // The travel in the section zone that hasn't yet paid for a stop. Down is positive.
+  tally: Int = 0,
+}
   claim @track.is_complete() and 0 <= @step < steps_per_item * @track.item_count
 
-pub fn start(take track: Track, position: Int, control: FineControl) -> Drag {
+pub fn start(take track: Track, take stops: Stops, position: Int, control: FineControl) -> Drag {
   proved require track.is_complete()
   claim result.item() == track.item_at(position)
 
-  Drag { step: middle_step(track.item_at(position)), track, control, position }
+  Drag { step: middle_step(track.item_at(position)), track, stops, control, position }
 }
 
 // The item that the list should show.
@@ -61,16 +82,23 @@ pub fn Drag.move_to(edit self, position: Int, distance: Int) -> Int {
       < (position - old @position).abs()
   }
 
-  // Off the rail, a drag never sticks before the end of the list, however slow it is.
-  claim if distance > @control.near or distance < -@control.near {
+  // Off the rail and past the zone, a drag never sticks before the end of the list, however slow it
+  // is.
+  claim if distance.abs() > max(@control.near, @control.section_reach) {
     (position <= old @position or @step > old @step or result == @track.item_count - 1)
       and (position >= old @position or @step < old @step or result == 0)
   }
 
   travel = i128(position) - @position
   beyond_near = i128(distance).abs() - @control.near
-  if beyond_near <= 0 {
-    // After fine control, the finger may have to catch up with the list before it moves it again.
+  is_in_zone = @control.is_in_zone(distance)
+  if not is_in_zone { @tally = 0 }
+
+  if is_in_zone {
+    @go_by_sections(travel)
+  } else if beyond_near <= 0 {
+    // After being off the rail, the finger may have to catch up with the list before it moves it
+    // again.
     target = @track.item_at(position)
     if (target - @item()).sign() == travel.sign() { @step = middle_step(target) }
   } else {
@@ -80,6 +108,14 @@ pub fn Drag.move_to(edit self, position: Int, distance: Int) -> Int {
 
   @position = position
   @item()
+}
+
+fn Drag.go_by_sections(edit self, travel: i128) {
+  total = @tally + travel
+  @tally = Int(total % @control.section_travel)
+  if @stops.step(@item(), total / @control.section_travel, @control.level) is some(stop) {
+    @step = middle_step(stop)
+  }
 }
 
 // Each band has its own speed. A pixel that crosses into the next band stops there, or one pixel

@@ -20,7 +20,14 @@ fn letters(item_counts: [Size]) -> List<Section> {
 
 test "the defaults are those that the README lists" {
   expect Style {} == Style { proportional_percent: 50, dot_size: 4, gap: 4 }
-  expect FineControl {} == FineControl { near: 40, far: 240, item_travel: 8 }
+  expect FineControl {} == FineControl {
+    near: 40,
+    far: 240,
+    item_travel: 8,
+    section_reach: 0,
+    section_travel: 12,
+    level: none,
+  }
 }
 
 test "the README's example" {
