@@ -10,9 +10,23 @@ pub data Stop { item: Size, level: Level }
 // for each level would make that simple, but would repeat a million majors for each of a thousand
 // levels. So each level has a layer, which leaves out the stops of level `outer` and those outside
 // it.
-pub type Stops { layers: List<Layer>, item_count: Size }
+pub type Stops { stored: Stored, item_count: Size }
 
 type Layer { items: List<Size>, outer: Size }
+
+// Each drag has a copy of the stops, so a long list's are shared. A short list's aren't, because a
+// constant can't hold a Frozen, and a program may keep the rail of a fixed list in one.
+type Stored = copied(List<Layer>) | shared(Frozen<List<Layer>>)
+
+// Copying this many stops and levels is quick enough to do for every touch.
+const most_copied = 4096
+
+fn Stops.layers(self) -> [Layer] {
+  match @stored {
+    :copied(layers) => layers
+    :shared(layers) => layers.value
+  }
+}
 
 // Sections that begin on the same item are one stop, at the outermost of their levels.
 pub fn Stops.new(take stops: List<Stop>, item_count: Size) -> Stops {
@@ -27,7 +41,13 @@ pub fn Stops.new(take stops: List<Stop>, item_count: Size) -> Stops {
 
   var layers = List<Layer>()
   for items in take by_level { layers.push(next_layer(layers, items)) }
-  Stops { layers, item_count }
+  stored: Stored = if stops.size + layers.size <= most_copied {
+    :copied(layers)
+  } else {
+    :shared(Frozen.of(layers))
+  }
+
+  Stops { stored, item_count }
 }
 
 // A layer takes in those outside it until the next is more than twice its size. So a level's stops
@@ -46,7 +66,7 @@ fn next_layer(layers: [Layer], take items: List<Size>) -> Layer {
 // Returns where that many steps from an item lead, forward if it's positive and back if it's
 // negative. Steps with no stop to go to are spent, and if they all are, the result is none.
 pub fn Stops.step(self, item: Int, steps: i128, level: Level?) -> Int? {
-  depth = min(level else @layers.size, @layers.size)
+  depth = min(level else @layers().size, @layers().size)
   if steps > 0 {
     behind = @count_before(item + 1, depth)
     ahead = @count_before(@item_count, depth) - behind
@@ -63,7 +83,7 @@ pub fn Stops.step(self, item: Int, steps: i128, level: Level?) -> Int? {
 fn Stops.count_before(self, item: Int, level: Size) -> Int {
   var count = 0, levels_left = level
   while levels_left > 0 {
-    layer = @layers[levels_left - 1]
+    layer = @layers()[levels_left - 1]
     count += layer.items.partition_point(stop => stop < item)
     levels_left = layer.outer
   }

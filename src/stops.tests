@@ -38,7 +38,8 @@ test "a thousand levels take few layers to count, and few copies of each stop" {
     )
   }
 
-  layers = stops_of(levels).layers
+  stops = stops_of(levels)
+  layers = stops.layers()
   expect layers.sum(layer => layer.items.size) <= 14 * levels.size
   for level in 1..=1000 {
     var visited = 0, left = level
@@ -49,4 +50,11 @@ test "a thousand levels take few layers to count, and few copies of each stop" {
 
     expect visited <= 14
   }
+}
+
+test "a long list's stops are shared, and give the same steps" {
+  count = each(most_copied - 2, most_copied - 1)
+  stops = stops_of(List.filled_by(count, at => 1 + at % 2))
+  expect (stops.stored is :shared(_)) == (count + 2 > most_copied)
+  expect stops.step(0, 1000, none) == 2000 and stops.step(0, 1000, 1) == 4000
 }

@@ -199,3 +199,7 @@ test "a group with too many items is refused" {
   expect Section.group("all", 10, letters([1 << 56, 1])) fails TooManyItems {}
   expect "{TooManyItems {}}".starts_with("the sections have more than 2^56 items")
 }
+
+const fixed_rail = rail_of(letters([5, 4, 4, 5]), 100, 50)
+
+test "the rail of a fixed list can be a constant" { expect fixed_rail.next_stop(5) == 9 }
