@@ -1,5 +1,5 @@
 // Lays out lists that are far wider and deeper than any real one, and checks their rails.
-import indexrail { Length, Section, Style, lay_out }
+import indexrail { FineControl, Length, Level, Rail, Section, Style, lay_out }
 
 const longest_rail = 0x7fff_ffff
 
@@ -33,7 +33,40 @@ fn check(name: Str, sections: [Section], length: Length) {
 
     var drag = rail.start_drag(0)
     if drag.move_to(Int.max_value(), 240) != rail.item_count() - 1 { panic("a drag stops short") }
+    if proportional_percent == 50 { check_frames(rail) }
   }
+}
+
+// Makes the calls that an app would on each frame, at items all through the list.
+fn check_frames(rail: Rail) {
+  frames = 1000
+  levels: List<Level?> = [1, 2, 500, none]
+  var drags = levels.map(level => rail.start_drag(0, FineControl { section_reach: 120, level }))
+  started = Clock.monotonic()
+  for frame in 0..frames {
+    item = rail.item_count() / frames * frame
+    holders = rail.sections_of(item) else panic("an item has no sections")
+    innermost = holders[holders.size - 1]
+    end = innermost.first_item + innermost.item_count
+    if not (innermost.first_item <= item < end) { panic("a section doesn't hold its item") }
+    if rail.section_at(innermost.path) != innermost { panic("a path leads elsewhere") }
+    if (rail.next_stop(item) else rail.item_count()) != end { panic("a step misses") }
+
+    mark = rail.marks[rail.mark_of(item) else panic("an item has no mark")]
+    if not (mark.first_item <= item < mark.first_item + mark.item_count) {
+      panic("a mark doesn't have its item")
+    }
+
+    // These moves pass over every stop of the level.
+    level = levels[frame % levels.size]
+    edit drag = drags[frame % levels.size]
+    last = drag.move_to(Int.max_value(), 100)
+    if rail.next_stop(last, level) is not none or drag.move_to(0, 100) != 0 {
+      panic("a drag by sections stops short")
+    }
+  }
+
+  Console.print("  a frame's lookups, steps and moves in {(Clock.monotonic() - started) / frames}")
 }
 
 // Their sizes range from one item to a billion.
@@ -55,4 +88,27 @@ fn main() {
   var deep = uneven_sections(3)
   for level in 0..1000 { deep = [Section.group("{level}", 10, deep)] }
   check("a thousand levels", deep, longest_rail)
+
+  // Every level adds stops of its own, to those of all the levels outside it.
+  var stairs = uneven_sections(1000)
+  for level in 0..999 {
+    stairs = uneven_sections(999) + [Section.group("{level}", 10, stairs)]
+  }
+
+  check("a thousand levels of a thousand", stairs, 800)
+
+  // Only a few of these levels are shown, so nothing may recurse through the rest.
+  var chain = uneven_sections(1)
+  for level in 0..500_000 {
+    chain = [Section("leaf", 10, 1), Section.group("{level}", 10, chain)]
+  }
+
+  started = Clock.monotonic()
+  rail = lay_out(chain, 800) else panic("there's no rail")
+  Console.print(
+    "half a million levels of two: {rail.marks.size} marks in {Clock.monotonic() - started}"
+  )
+  for item in 0..500_000 {
+    if rail.next_stop(item) != item + 1 { panic("a step misses a deep section") }
+  }
 }
