@@ -28,11 +28,22 @@ pub fn choose_labels(
     every is_labeled in result { is_labeled }
   }
 
-  group = Group { candidates, room, dot_room, rank, weight: candidates.sum(each => each.weight) }
+  weight = candidates.sum(each => each.weight)
+  has_large = rank is :minor
+    and candidates.any(each => fits_in_share(each.label_room, each.weight, room, weight))
+  group = Group { candidates, room, dot_room, rank, weight, has_large }
   if group.all_labels_fit() { List.filled(candidates.size, true) } else { group.thin_out() }
 }
 
-type Group { candidates: [Candidate], room: Length, dot_room: Size, rank: Rank, weight: Weight }
+type Group {
+  candidates: [Candidate],
+  room: Length,
+  dot_room: Size,
+  rank: Rank,
+  weight: Weight,
+  // Whether any is a large minor section. If not, no run has to be searched for one.
+  has_large: Bool,
+}
   claim @weight == @candidates.sum(each => each.weight)
 
 // The candidates in `from..to`, none of which has a label yet. `within` is the index of the
@@ -175,7 +186,7 @@ fn Group.best_split(self, run: Run, budget: Int) -> Int? {
   claim if result is some(index) { run.holds(index) and @cost(run, index) <= budget }
 
   // A small minor section waits for any heavier, large one, whose share would pay for its label.
-  heaviest_large = if @rank is :major { 0 } else { @heaviest_large(run) }
+  heaviest_large = if @has_large { @heaviest_large(run) } else { 0 }
 
   var best: Int? = none, best_score = F64.infinity(), above: Weight = 0
   for index in run.from..run.to {
