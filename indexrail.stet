@@ -8,7 +8,7 @@ pub module
 
 import ./src/drag
 import ./src/layout { Layout, are_true_to, label_every_major, stand_for }
-import ./src/outline { Outline }
+import ./src/outline { Outline, are_holders, has_items_at }
 import ./src/section { count_items, items_in }
 import ./src/slots { room_for_labels }
 import ./src/spacing
@@ -35,7 +35,7 @@ pub type Rail {
   outline: Outline,
   stops: Stops,
 }
-  claim @track.is_complete()
+  claim @track.is_complete() and @track.item_count == items_in(@sections())
 
 // Returns none if there's no rail to show, because the list has no items or the length is 0.
 pub fn lay_out(sections: [Section], length: Length, style: Style = Style {}) -> Rail?
@@ -48,6 +48,7 @@ pub fn lay_out(sections: [Section], length: Length, style: Style = Style {}) -> 
       and rail.keeps_marks_apart(style.gap)
       and rail.leads_where_marks_say()
       and are_true_to(rail.marks, sections)
+      and identical(rail.sections(), sections)
   }
 
   // The last pixel leads to the last item, unless a label covers it or it's the only pixel.
@@ -107,12 +108,20 @@ pub fn Rail.position_of(self, item: Int) -> Int? {
 // Returns the sections that hold an item, labeled or not, from the major to the innermost. It's
 // none if the list has no such item.
 pub fn Rail.sections_of(self, item: Int) -> List<SectionInfo>? {
+  claim (result is not none) == (0 <= item < @item_count())
+  claim if result is some(holders) { are_holders(holders, item, @sections()) }
+
   if @has_item(item) { @outline.sections_of(item) } else { none }
 }
 
 // Returns the section at a path such as a mark's, or none if the path is empty, or leads to no
 // section or to an empty one.
-pub fn Rail.section_at(self, path: [Int]) -> SectionInfo? { @outline.section_at(path) }
+pub fn Rail.section_at(self, path: [Int]) -> SectionInfo? {
+  claim (result is not none) == has_items_at(@sections(), path)
+  claim if result is some(found) { found.path == path and found.is_true_to(@sections()) }
+
+  @outline.section_at(path)
+}
 
 // Returns the index in `marks` of the mark to highlight for an item, which is the innermost label
 // or dot that includes it. It's none if the list has no such item, or the rail has no marks.
@@ -142,6 +151,9 @@ pub fn Rail.start_drag(self, position: Int, control: FineControl = FineControl {
 }
 
 // The rest of this file states the rules, and is only used by proofs.
+
+// The sections that the rail was laid out for.
+pub spec fn Rail.sections(self) -> [Section] { @outline.sections }
 
 // Every mark is on the rail, with at least `gap` clear below it.
 pub spec fn Rail.keeps_marks_apart(self, gap: Int) -> Bool {

@@ -1,5 +1,5 @@
 // The rail's own record of every section, labeled or not, and of where each begins in the list.
-import ./section { Section }
+import ./section { Section, children_at, items_before, items_in, section_at }
 import ./stops { Level, Stop }
 
 // A section that has items, and its place in the list.
@@ -12,9 +12,18 @@ pub data SectionInfo {
 
 // Each list of siblings is a group, and the majors are the first. The groups aren't nested, so that
 // nothing has to recurse, however deep the sections go.
-pub type Outline { groups: List<Group> }
+pub type Outline { groups: List<Group>, pub readonly sections: ProofOnly<List<Section>> }
+  claim @groups.size > 0 and @groups[0].parent.is_empty()
+  claim every group in @groups { group.mirrors(@sections) }
+  claim every group in @groups {
+    every index, entry in group.entries {
+      if entry.children is some(at) {
+        at < @groups.size and @groups[at].parent == group.parent + [index]
+      }
+    }
+  }
 
-type Group { level: Level, entries: List<Entry> }
+type Group { parent: ProofOnly<List<Size>>, level: Level, entries: List<Entry> }
 
 // `children` is the index of their group.
 type Entry { name: Text, first_item: Size, item_count: Size, children: Size? }
@@ -26,20 +35,44 @@ fn Entry.info(self, take path: List<Size>) -> SectionInfo {
 }
 
 // The sections that a group is made from.
-type Source { siblings: [Section], level: Level, first_item: Size }
+type Source { parent: ProofOnly<List<Size>>, siblings: [Section], level: Level, first_item: Size }
 
 pub fn Outline.new(sections: [Section]) -> Outline {
-  var sources: List<Source> = [Source { siblings: sections, level: 1, first_item: 0 }]
+  claim identical(result.sections, sections)
+
+  var sources: List<Source> = [
+    Source { parent: proof_only([]), siblings: sections, level: 1, first_item: 0 },
+  ]
   var groups = List<Group>()
   while groups.size < sources.size {
+    invariant groups.size <= sources.size and sources.size > 0 and sources[0].parent.is_empty()
+    invariant every source in sources { source.is_from(sections) }
+    invariant every at, group in groups { group.parent == sources[at].parent }
+    invariant every group in groups { group.mirrors(sections) }
+    invariant every group in groups { lead_to(group.entries, group.parent, sources) }
+
     source = sources[groups.size]
+    spec earlier = sources
     var entries = List<Entry>(), first_item = source.first_item
     entries.reserve(source.siblings.size)
-    for section in source.siblings {
+    for index, section in source.siblings {
+      invariant entries.size == index
+        and first_item == source.first_item + items_in(source.siblings[..index])
+      invariant sources.size >= earlier.size
+        and every at, each in earlier { sources[at].parent == each.parent }
+      invariant every each in sources { each.is_from(sections) }
+      invariant every at, entry in entries { entry.mirrors(source.siblings, at, source.first_item) }
+      invariant lead_to(entries, source.parent, sources)
+
       var children: Size? = none
       if not section.children.is_empty() {
         children = sources.size
-        sources.push(Source { siblings: section.children, level: source.level + 1, first_item })
+        sources.push(Source {
+          parent: proof_only(source.parent + [index]),
+          siblings: section.children,
+          level: source.level + 1,
+          first_item,
+        })
       }
 
       entries.push(Entry {
@@ -52,17 +85,25 @@ pub fn Outline.new(sections: [Section]) -> Outline {
       first_item += section.item_count
     }
 
-    groups.push(Group { level: source.level, entries })
+    groups.push(Group { parent: source.parent, level: source.level, entries })
   }
 
-  Outline { groups }
+  Outline { groups, sections: proof_only(sections) }
 }
 
 // Returns none if the path is empty, or leads to no section or to an empty one.
 pub fn Outline.section_at(self, path: [Int]) -> SectionInfo? {
+  claim (result is not none) == has_items_at(@sections, path)
+  claim if result is some(found) { found.path == path and found.is_true_to(@sections) }
+
   last = try path.last()
   var group: Size = 0
-  for index in path[..path.size - 1] { group = try @groups[group].entries.get(index)?.children }
+  for at, index in path[..path.size - 1] {
+    invariant group < @groups.size and @groups[group].parent == path[..at]
+
+    proof nothing_is_below(@sections, path[..path.size - 1], at + 1)
+    group = try @groups[group].entries.get(index)?.children
+  }
 
   entry = try @groups[group].entries.get(last)
   if entry.item_count == 0 { return none }
@@ -71,8 +112,16 @@ pub fn Outline.section_at(self, path: [Int]) -> SectionInfo? {
 
 // Returns the sections that hold an item, from the major to the innermost.
 pub fn Outline.sections_of(self, item: Int) -> List<SectionInfo> {
+  proved require 0 <= item < items_in(@sections)
+  claim are_holders(result, item, @sections)
+
   var holders = List<SectionInfo>(), path = List<Size>(), group: Size = 0
   loop {
+    invariant group < @groups.size and @groups[group].parent == path and holders.size == path.size
+    invariant 0 <= item - items_before(@sections, path) < items_in(children_at(@sections, path))
+    invariant every at, holder in holders { holder.path == path[..at + 1] }
+    invariant every holder in holders { holder.is_true_to(@sections) and holder.holds(item) }
+
     entries = @groups[group].entries
     index = entries.partition_point(entry => entry.end_item() <= item)
     path.push(index)
@@ -93,4 +142,66 @@ pub fn Outline.stops(self) -> List<Stop> {
   }
 
   stops
+}
+
+// The rest of this file is only used by proofs.
+
+pub spec fn has_items_at(sections: [Section], path: [Int]) -> Bool {
+  section_at(sections, path) is some(section) and section.item_count > 0
+}
+
+// It has the name, the first item and the count of the section at its path.
+pub spec fn SectionInfo.is_true_to(self, sections: [Section]) -> Bool {
+  section_at(sections, @path) is some(section)
+    and @name == section.name
+    and @item_count == section.item_count
+    and @first_item == items_before(sections, @path)
+}
+
+pub spec fn SectionInfo.holds(self, item: Int) -> Bool {
+  @first_item <= item < @first_item + @item_count
+}
+
+// They all hold the item, and go one level at a time from a major to a section with no children.
+pub spec fn are_holders(holders: [SectionInfo], item: Int, sections: [Section]) -> Bool {
+  holders.last() is some(innermost)
+    and innermost.path.size == holders.size
+    and children_at(sections, innermost.path).is_empty()
+    and (every at, holder in holders { holder.path == innermost.path[..at + 1] })
+    and every holder in holders { holder.is_true_to(sections) and holder.holds(item) }
+}
+
+spec fn Group.mirrors(self, sections: [Section]) -> Bool {
+  siblings = children_at(sections, @parent)
+  @level == @parent.size + 1 and @entries.size == siblings.size and every index, entry in @entries {
+    entry.mirrors(siblings, index, items_before(sections, @parent))
+  }
+}
+
+spec fn Entry.mirrors(self, siblings: [Section], index: Int, start: Int) -> Bool {
+  siblings.get(index) is some(section)
+    and @name == section.name
+    and @item_count == section.item_count
+    and @first_item == start + items_in(siblings[..index])
+    and (@children is none) == section.children.is_empty()
+}
+
+spec fn Source.is_from(self, sections: [Section]) -> Bool {
+  identical(@siblings, children_at(sections, @parent))
+    and @level == @parent.size + 1
+    and @first_item == items_before(sections, @parent)
+}
+
+spec fn lead_to(entries: [Entry], parent: [Size], sources: [Source]) -> Bool {
+  every index, entry in entries {
+    if entry.children is some(at) { at < sources.size and sources[at].parent == parent + [index] }
+  }
+}
+
+// A path that has run out of sections leads to no more.
+proof fn nothing_is_below(sections: [Section], path: [Int], size: Int) {
+  require 0 <= size <= path.size
+  claim if children_at(sections, path[..size]).is_empty() { children_at(sections, path).is_empty() }
+
+  if size < path.size { nothing_is_below(sections, path[..path.size - 1], size) }
 }

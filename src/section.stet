@@ -54,12 +54,12 @@ pub fn count_items(sections: [Section]) -> Size fails TooManyItems {
 }
 
 // A path has a section's index among its siblings at each level, from the outermost.
-pub spec fn section_at(sections: [Section], path: [Size]) -> Section? {
+pub spec fn section_at(sections: [Section], path: [Int]) -> Section? {
   index = try path.last()
   children_at(sections, path[..path.size - 1]).get(index)
 }
 
-pub spec fn children_at(sections: [Section], path: [Size]) -> [Section] {
+pub spec fn children_at(sections: [Section], path: [Int]) -> [Section] {
   index = path.last() else return sections
   section = children_at(sections, path[..path.size - 1]).get(index) else return []
   section.children
