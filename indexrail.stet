@@ -8,7 +8,7 @@ pub module
 
 import ./src/drag
 import ./src/layout { Layout, are_true_to, label_every_major, stand_for }
-import ./src/outline { Outline, are_holders, has_items_at }
+import ./src/outline { Outline, are_holders, begins_section, has_items_at }
 import ./src/section { count_items, items_in }
 import ./src/slots { room_for_labels }
 import ./src/spacing
@@ -36,6 +36,10 @@ pub type Rail {
   stops: Stops,
 }
   claim @track.is_complete() and @track.item_count == items_in(@sections())
+  claim @stops.item_count == @track.item_count
+  claim every item: Int {
+    every level: Level? { @stops.has(item, level) == @is_stop(item, level) }
+  }
 
 // Returns none if there's no rail to show, because the list has no items or the length is 0.
 pub fn lay_out(sections: [Section], length: Length, style: Style = Style {}) -> Rail?
@@ -135,17 +139,32 @@ pub fn Rail.mark_of(self, item: Int) -> Int? {
 // Returns the nearest stop after an item, or none if there's no such stop or item. A level's stops
 // are the first items of the sections at that level or an outer one. With no level, they all count.
 pub fn Rail.next_stop(self, item: Int, level: Level? = none) -> Int? {
+  claim if result is some(stop) { @has_item(item) and stop > item and @is_stop(stop, level) }
+  claim every other: Int {
+    if @has_item(item) and other > item and @is_stop(other, level) {
+      result is some(stop) and stop <= other
+    }
+  }
+
   if @has_item(item) { @stops.step(item, 1, level) } else { none }
 }
 
 // Returns the nearest stop before an item, which from the middle of a section is its beginning.
 pub fn Rail.previous_stop(self, item: Int, level: Level? = none) -> Int? {
+  claim if result is some(stop) { @has_item(item) and stop < item and @is_stop(stop, level) }
+  claim every other: Int {
+    if @has_item(item) and other < item and @is_stop(other, level) {
+      result is some(stop) and stop >= other
+    }
+  }
+
   if @has_item(item) { @stops.step(item, -1, level) } else { none }
 }
 
 // Starts following a finger that has touched the rail. Pass each later touch event to `move_to`.
 pub fn Rail.start_drag(self, position: Int, control: FineControl = FineControl {}) -> Drag {
-  claim result.item() == @item_at(position) and drag.follows(result, @track, position, control)
+  claim result.item() == @item_at(position)
+    and drag.follows(result, @track, @stops, position, control)
 
   drag.start(@track, @stops, position, control)
 }
@@ -154,6 +173,10 @@ pub fn Rail.start_drag(self, position: Int, control: FineControl = FineControl {
 
 // The sections that the rail was laid out for.
 pub spec fn Rail.sections(self) -> [Section] { @outline.sections }
+
+pub spec fn Rail.is_stop(self, item: Int, level: Level?) -> Bool {
+  begins_section(@sections(), item, level)
+}
 
 // Every mark is on the rail, with at least `gap` clear below it.
 pub spec fn Rail.keeps_marks_apart(self, gap: Int) -> Bool {

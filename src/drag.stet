@@ -41,9 +41,10 @@ pub type Drag {
   tally: Int = 0,
 }
   claim @track.is_complete() and 0 <= @step < steps_per_item * @track.item_count
+  claim @stops.item_count == @track.item_count and @tally.abs() < @control.section_travel
 
 pub fn start(take track: Track, take stops: Stops, position: Int, control: FineControl) -> Drag {
-  proved require track.is_complete()
+  proved require track.is_complete() and stops.item_count == track.item_count
   claim result.item() == track.item_at(position)
 
   Drag { step: middle_step(track.item_at(position)), track, stops, control, position }
@@ -60,7 +61,7 @@ pub fn Drag.item(self) -> Int {
 // the item that the list should show.
 pub fn Drag.move_to(edit self, position: Int, distance: Int) -> Int {
   claim result == @item() and @position == position
-  claim identical(@track, old @track) and @control == old @control
+  claim identical(@track, old @track) and identical(@stops, old @stops) and @control == old @control
   claim if position >= old @position { result >= (old self).item() }
   claim if position <= old @position { result <= (old self).item() }
 
@@ -87,6 +88,16 @@ pub fn Drag.move_to(edit self, position: Int, distance: Int) -> Int {
   claim if distance.abs() > max(@control.near, @control.section_reach) {
     (position <= old @position or @step > old @step or result == @track.item_count - 1)
       and (position >= old @position or @step < old @step or result == 0)
+  }
+
+  // In the zone, each whole section travel in the tally is a step. With none to take, or no stop to
+  // go to, the list holds still.
+  spec total = old @tally + position - old @position
+  claim if @control.near < distance.abs() <= @control.section_reach {
+    @tally == total % @control.section_travel
+      and @has_stepped(old self, total / @control.section_travel)
+  } else {
+    @tally == 0
   }
 
   travel = i128(position) - @position
@@ -202,8 +213,26 @@ spec fn Drag.is_at_end(self, travel: Int) -> Bool {
   @step == if travel > 0 { steps_per_item * @track.item_count - 1 } else { 0 }
 }
 
-pub spec fn follows(drag: Drag, track: Track, position: Int, control: FineControl) -> Bool {
-  identical(drag.track, track) and drag.position == position and drag.control == control
+spec fn Drag.has_stepped(self, before: Drag, steps: Int) -> Bool {
+  if @stops.has_beyond(before.item(), steps, @control.level) {
+    @stops.lead_to(@item(), before.item(), steps, @control.level) and @step == middle_step(@item())
+  } else {
+    @step == before.step
+  }
+}
+
+pub spec fn follows(
+  drag: Drag,
+  track: Track,
+  stops: Stops,
+  position: Int,
+  control: FineControl,
+) -> Bool {
+  identical(drag.track, track)
+    and identical(drag.stops, stops)
+    and drag.tally == 0
+    and drag.position == position
+    and drag.control == control
 }
 
 proof fn slow_steps_pass_few_items(from: i128, to: i128, pixels: i128, control: FineControl) {

@@ -1,6 +1,6 @@
 // The rail's own record of every section, labeled or not, and of where each begins in the list.
 import ./section { Section, children_at, items_before, items_in, section_at }
-import ./stops { Level, Stop }
+import ./stops { Level, Stop, has_stop, is_within }
 
 // A section that has items, and its place in the list.
 pub data SectionInfo {
@@ -132,15 +132,31 @@ pub fn Outline.sections_of(self, item: Int) -> List<SectionInfo> {
 
 // Returns a stop for each section that has items.
 pub fn Outline.stops(self) -> List<Stop> {
+  claim every stop in result { stop.item < items_in(@sections) }
+  claim every item: Int {
+    every level: Level? {
+      has_stop(result, item, level) == begins_section(@sections, item, level)
+    }
+  }
+
   var stops = List<Stop>()
-  for group in @groups {
-    for entry in group.entries {
+  for done, group in @groups {
+    invariant every stop in stops { is_of_section(stop, @sections) }
+    invariant every each in @groups[..done] { are_listed(each.entries, each.level, stops) }
+
+    for index, entry in group.entries {
+      invariant every stop in stops { is_of_section(stop, @sections) }
+      invariant every each in @groups[..done] { are_listed(each.entries, each.level, stops) }
+      invariant are_listed(group.entries[..index], group.level, stops)
+
       if entry.item_count > 0 {
+        proof entry_is_of_section(self, done, index)
         stops.push(Stop { item: entry.first_item, level: group.level })
       }
     }
   }
 
+  proof listed_stops_are_sections(self, stops)
   stops
 }
 
@@ -148,6 +164,19 @@ pub fn Outline.stops(self) -> List<Stop> {
 
 pub spec fn has_items_at(sections: [Section], path: [Int]) -> Bool {
   section_at(sections, path) is some(section) and section.item_count > 0
+}
+
+spec data AnyPath { indexes: List<Size> }
+
+// Whether a section that has items begins on this one, at the level or an outer one.
+pub spec fn begins_section(sections: [Section], item: Int, level: Level?) -> Bool {
+  any path: AnyPath {
+    begins_at(sections, path.indexes, item) and is_within(path.indexes.size, level)
+  }
+}
+
+spec fn begins_at(sections: [Section], path: [Size], item: Int) -> Bool {
+  has_items_at(sections, path) and items_before(sections, path) == item
 }
 
 // It has the name, the first item and the count of the section at its path.
@@ -198,10 +227,71 @@ spec fn lead_to(entries: [Entry], parent: [Size], sources: [Source]) -> Bool {
   }
 }
 
+spec fn is_of_section(stop: Stop, sections: [Section]) -> Bool {
+  stop.item < items_in(sections) and any path: AnyPath {
+    begins_at(sections, path.indexes, stop.item) and path.indexes.size == stop.level
+  }
+}
+
+spec fn are_listed(entries: [Entry], level: Level, stops: [Stop]) -> Bool {
+  every entry in entries {
+    entry.item_count == 0 or stops.has(Stop { item: entry.first_item, level })
+  }
+}
+
 // A path that has run out of sections leads to no more.
 proof fn nothing_is_below(sections: [Section], path: [Int], size: Int) {
   require 0 <= size <= path.size
   claim if children_at(sections, path[..size]).is_empty() { children_at(sections, path).is_empty() }
 
   if size < path.size { nothing_is_below(sections, path[..path.size - 1], size) }
+}
+
+proof fn children_are_in_list(sections: [Section], path: [Size]) {
+  claim children_at(sections, path).is_empty()
+    or items_before(sections, path) + items_in(children_at(sections, path)) <= items_in(sections)
+
+  if not path.is_empty() { children_are_in_list(sections, path[..path.size - 1]) }
+}
+
+proof fn entry_is_of_section(outline: Outline, at: Int, index: Size) {
+  require outline.groups.get(at) is some(each)
+    and each.entries.get(index) is some(its)
+    and its.item_count > 0
+
+  spec group = outline.groups[at]
+  spec entry = group.entries[index]
+  claim is_of_section(Stop { item: entry.first_item, level: group.level }, outline.sections)
+
+  children_are_in_list(outline.sections, group.parent)
+  path = AnyPath { indexes: group.parent + [index] }
+  prove begins_at(outline.sections, path.indexes, entry.first_item)
+}
+
+proof fn children_have_group(outline: Outline, path: [Size]) {
+  claim children_at(outline.sections, path).is_empty()
+    or any group in outline.groups { group.parent == path }
+
+  if not path.is_empty() { children_have_group(outline, path[..path.size - 1]) }
+}
+
+proof fn listed_stops_are_sections(outline: Outline, stops: [Stop]) {
+  require every stop in stops { is_of_section(stop, outline.sections) }
+  require every group in outline.groups { are_listed(group.entries, group.level, stops) }
+  claim every item: Int {
+    every level: Level? {
+      has_stop(stops, item, level) == begins_section(outline.sections, item, level)
+    }
+  }
+
+  prove every path: AnyPath {
+    if has_items_at(outline.sections, path.indexes) {
+      any stop in stops {
+        stop.item == items_before(outline.sections, path.indexes)
+          and stop.level == path.indexes.size
+      }
+    }
+  } by {
+    children_have_group(outline, path.indexes[..path.indexes.size - 1])
+  }
 }

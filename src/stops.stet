@@ -10,7 +10,9 @@ pub data Stop { item: Size, level: Level }
 // for each level would make that simple, but would repeat a million majors for each of a thousand
 // levels. So each level has a layer, which leaves out the stops of level `outer` and those outside
 // it.
-pub type Stops { stored: Stored, item_count: Size }
+pub type Stops { stored: Stored, pub readonly item_count: Size, all: ProofOnly<List<Stop>> }
+  claim are_layers_of(@layers(), @all) and are_in_order(@all)
+  claim every stop in @all { stop.item < @item_count and stop.level <= @layers().size }
 
 type Layer { items: List<Size>, outer: Size }
 
@@ -30,31 +32,60 @@ fn Stops.layers(self) -> [Layer] {
 
 // Sections that begin on the same item are one stop, at the outermost of their levels.
 pub fn Stops.new(take stops: List<Stop>, item_count: Size) -> Stops {
-  stops.sort_by(stop => (stop.item, stop.level))
-  stops.dedup_by(stop => stop.item)
-
-  var by_level = List<List<Size>>()
-  for stop in stops {
-    by_level.grow_to(stop.level, [])
-    by_level[stop.level - 1].push(stop.item)
+  proved require every stop in stops { stop.item < item_count }
+  claim result.item_count == item_count
+  claim every item: Int {
+    every level: Level? { result.has(item, level) == has_stop(old stops, item, level) }
   }
 
+  stops.sort_by(stop => (stop.item, stop.level))
+  proof dedup_keeps_outermost(stops)
+  stops.dedup_by(stop => stop.item)
+
   var layers = List<Layer>()
-  for items in take by_level { layers.push(next_layer(layers, items)) }
+  by_level = items_by_level(stops)
+  for at, items in by_level {
+    invariant layers.size == at and are_layers_of(layers, stops)
+
+    layers.push(next_layer(layers, items, proof_only(stops)))
+  }
+
   stored: Stored = if stops.size + layers.size <= most_copied {
     :copied(layers)
   } else {
     :shared(Frozen.of(layers))
   }
 
-  Stops { stored, item_count }
+  Stops { stored, item_count, all: proof_only(stops) }
+}
+
+fn items_by_level(stops: [Stop]) -> List<List<Size>> {
+  claim every stop in stops { stop.level <= result.size }
+  claim every at, items in result { has_levels(items, stops, at, at + 1) }
+
+  var by_level = List<List<Size>>()
+  for done, stop in stops {
+    invariant every each in stops[..done] { each.level <= by_level.size }
+    invariant every at, items in by_level { has_levels(items, stops[..done], at, at + 1) }
+
+    by_level.grow_to(stop.level, [])
+    prove every at, items in by_level { has_levels(items, stops[..done], at, at + 1) }
+    by_level[stop.level - 1].push(stop.item)
+  }
+
+  by_level
 }
 
 // A layer takes in those outside it until the next is more than twice its size. So a level's stops
 // are in few layers, and a stop is copied into few.
-fn next_layer(layers: [Layer], take items: List<Size>) -> Layer {
+fn next_layer(layers: [Layer], take items: List<Size>, all: ProofOnly<List<Stop>>) -> Layer {
+  proved require are_layers_of(layers, all) and has_levels(items, all, layers.size, layers.size + 1)
+  claim result.is_for(layers.size + 1, all)
+
   var outer = layers.size
   while outer > 0 and layers[outer - 1].items.size <= 2 * items.size {
+    invariant 0 <= outer <= layers.size and has_levels(items, all, outer, layers.size + 1)
+
     items.extend(layers[outer - 1].items)
     outer = layers[outer - 1].outer
   }
@@ -66,14 +97,28 @@ fn next_layer(layers: [Layer], take items: List<Size>) -> Layer {
 // Returns where that many steps from an item lead, forward if it's positive and back if it's
 // negative. Steps with no stop to go to are spent, and if they all are, the result is none.
 pub fn Stops.step(self, item: Int, steps: i128, level: Level?) -> Int? {
+  proved require 0 <= item < @item_count
+  claim (result is not none) == @has_beyond(item, steps, level)
+  claim if result is some(stop) {
+    0 <= stop < @item_count and @lead_to(stop, item, steps, level)
+  }
+
   depth = min(level else @layers().size, @layers().size)
   if steps > 0 {
     behind = @count_before(item + 1, depth)
     ahead = @count_before(@item_count, depth) - behind
-    if ahead > 0 { return @nth(behind + Int(min(steps, ahead)) - 1, depth) }
+    if ahead > 0 {
+      stop = @nth(behind + Int(min(steps, ahead)) - 1, depth)
+      proof ranks_count_stops(self, item, stop, level, depth)
+      return stop
+    }
   } else if steps < 0 {
     behind = @count_before(item, depth)
-    if behind > 0 { return @nth(Int(max(behind + steps, 0)), depth) }
+    if behind > 0 {
+      stop = @nth(Int(max(behind + steps, 0)), depth)
+      proof ranks_count_stops(self, item, stop, level, depth)
+      return stop
+    }
   }
 
   none
@@ -81,9 +126,16 @@ pub fn Stops.step(self, item: Int, steps: i128, level: Level?) -> Int? {
 
 // How many of a level's stops come before an item.
 fn Stops.count_before(self, item: Int, level: Size) -> Int {
+  proved require level <= @layers().size
+  claim result == rank(@all, item, level)
+
   var count = 0, levels_left = level
   while levels_left > 0 {
+    invariant levels_left <= level
+      and count + rank(@all, item, levels_left) == rank(@all, item, level)
+
     layer = @layers()[levels_left - 1]
+    proof search_counts(layer.items, item)
     count += layer.items.partition_point(stop => stop < item)
     levels_left = layer.outer
   }
@@ -93,11 +145,124 @@ fn Stops.count_before(self, item: Int, level: Size) -> Int {
 
 // Returns the level's stop that has `n` others before it.
 fn Stops.nth(self, n: Int, level: Size) -> Int {
+  proved require level <= @layers().size and 0 <= n < rank(@all, @item_count, level)
+  claim 0 <= result < @item_count
+  claim rank(@all, result, level) == n and rank(@all, result + 1, level) == n + 1
+
   var low = 0, high = Int(@item_count)
   while high - low > 1 {
+    invariant 0 <= low < high <= @item_count
+      and rank(@all, low, level) <= n < rank(@all, high, level)
+
     middle = (low + high) / 2
     if @count_before(middle, level) <= n { low = middle } else { high = middle }
   }
 
+  proof no_item_has_two(@all, low, level)
   low
+}
+
+// The rest of this file is only used by proofs.
+
+pub spec fn Stops.has(self, item: Int, level: Level?) -> Bool { has_stop(@all, item, level) }
+
+pub spec fn has_stop(stops: [Stop], item: Int, level: Level?) -> Bool {
+  any stop in stops { stop.item == item and is_within(stop.level, level) }
+}
+
+pub spec fn is_within(own_level: Int, level: Level?) -> Bool { own_level <= (level else own_level) }
+
+// Whether the level has a stop past the item, in the direction of the steps.
+pub spec fn Stops.has_beyond(self, item: Int, steps: Int, level: Level?) -> Bool {
+  any stop in @all {
+    is_within(stop.level, level)
+      and ((steps > 0 and stop.item > item) or (steps < 0 and stop.item < item))
+  }
+}
+
+// Whether the steps lead `from` an item `to` a stop. Each goes just one stop, and none is left over
+// unless the stops have run out.
+pub spec fn Stops.lead_to(self, to: Int, from: Int, steps: Int, level: Level?) -> Bool {
+  taken = 1 + count_between(@all, min(from, to), max(from, to), level)
+  @has(to, level)
+    and (to - from).sign() == steps.sign()
+    and (taken == steps.abs() or (taken < steps.abs() and not @has_beyond(to, steps, level)))
+}
+
+spec fn count_between(stops: [Stop], low: Int, high: Int, level: Level?) -> Int {
+  stops.count(stop => low < stop.item < high and is_within(stop.level, level))
+}
+
+spec fn rank(stops: [Stop], item: Int, level: Int) -> Int {
+  stops.count(stop => stop.item < item and stop.level <= level)
+}
+
+spec fn are_in_order(stops: [Stop]) -> Bool {
+  every later in 0..stops.size {
+    every earlier in 0..later { stops[earlier].item < stops[later].item }
+  }
+}
+
+// Whether they're the items of the stops that are deeper than `outer`, and no deeper than `level`.
+spec fn has_levels(items: [Size], stops: [Stop], outer: Int, level: Int) -> Bool {
+  every item: Int {
+    items.count(each => each < item) == rank(stops, item, level) - rank(stops, item, outer)
+  }
+}
+
+spec fn Layer.is_for(self, level: Int, stops: [Stop]) -> Bool {
+  @outer < level and @items.is_sorted() and has_levels(@items, stops, @outer, level)
+}
+
+spec fn are_layers_of(layers: [Layer], stops: [Stop]) -> Bool {
+  every at, layer in layers { layer.is_for(at + 1, stops) }
+}
+
+proof fn dedup_keeps_outermost(stops: [Stop]) {
+  require every j in 0..stops.size {
+    every i in 0..j {
+      stops[i].item < stops[j].item
+        or (stops[i].item == stops[j].item and stops[i].level <= stops[j].level)
+    }
+  }
+
+  spec kept = stops.deduped_by(stop => stop.item)
+  claim are_in_order(kept)
+  claim every stop in kept { stops.has(stop) }
+  claim every stop in stops {
+    any each in kept { each.item == stop.item and each.level <= stop.level }
+  }
+
+  if not stops.is_empty() { dedup_keeps_outermost(stops[..stops.size - 1]) }
+}
+
+proof fn search_counts(items: [Size], item: Int) {
+  require items.is_sorted()
+  claim every at in 0..=items.size {
+    if (at == 0 or items[at - 1] < item) and (at == items.size or items[at] >= item) {
+      items.count(each => each < item) == at
+    }
+  }
+}
+
+proof fn no_item_has_two(stops: [Stop], item: Int, level: Int) {
+  require are_in_order(stops)
+  claim rank(stops, item + 1, level) <= rank(stops, item, level) + 1
+}
+
+// What counting stops says about the way from one item to another.
+proof fn ranks_count_stops(stops: Stops, from: Int, to: Int, level: Level?, depth: Int) {
+  require every stop in stops.all { is_within(stop.level, level) == (stop.level <= depth) }
+
+  spec (all, low, high) = (stops.all, min(from, to), max(from, to))
+  claim rank(all, low, depth) <= rank(all, high, depth)
+  claim rank(all, low + 1, depth) <= rank(all, high + 1, depth)
+  claim if low < high {
+    count_between(all, low, high, level) == rank(all, high, depth) - rank(all, low + 1, depth)
+  }
+
+  claim stops.has(to, level) == (rank(all, to + 1, depth) > rank(all, to, depth))
+  claim stops.has_beyond(to, 1, level)
+    == (rank(all, stops.item_count, depth) > rank(all, to + 1, depth))
+  claim stops.has_beyond(to, -1, level) == (rank(all, to, depth) > 0)
 }
