@@ -36,6 +36,11 @@ pub type Rail {
   stops: Stops,
 }
   claim @track.is_complete() and @track.item_count == items_in(@sections())
+  claim @marks.is_empty() or @marks.size == @track.bands.size
+  claim every at, mark in @marks {
+    mark.first_item == @track.bands[at].first_item
+      and mark.item_count >= @track.bands[at].item_count
+  }
   claim @stops.item_count == @track.item_count
   claim every item: Int {
     every level: Level? { @stops.has(item, level) == @is_stop(item, level) }
@@ -130,6 +135,13 @@ pub fn Rail.section_at(self, path: [Int]) -> SectionInfo? {
 // Returns the index in `marks` of the mark to highlight for an item, which is the innermost label
 // or dot that includes it. It's none if the list has no such item, or the rail has no marks.
 pub fn Rail.mark_of(self, item: Int) -> Int? {
+  claim (result is not none) == (not @marks.is_empty() and 0 <= item < @item_count())
+  claim if result is some(at) {
+    @marks.get(at) is some(mark)
+      and mark.first_item <= item < mark.first_item + mark.item_count
+      and every below in @marks[at + 1..] { below.first_item > item }
+  }
+
   if @marks.is_empty() or not @has_item(item) { return none }
 
   // A label comes before its children's marks, and if it has any, they include all of its items.

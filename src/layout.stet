@@ -138,6 +138,7 @@ spec fn lies_in(mark: Mark, band: Band, style: Style) -> Bool {
   band.start <= mark.start
     and mark.end() + style.gap <= band.end()
     and mark.first_item == band.first_item
+    and mark.item_count >= band.item_count
     and match mark.kind {
       :label(_) => mark.start == band.start and mark.size == band.hold
       :dot => band.hold == 0 and mark.item_count == band.item_count and mark.item_count > 0
