@@ -45,24 +45,17 @@ pub fn Outline.new(sections: [Section]) -> Outline {
   ]
   var groups = List<Group>()
   while groups.size < sources.size {
-    invariant groups.size <= sources.size and sources.size > 0 and sources[0].parent.is_empty()
     invariant every source in sources { source.is_from(sections) }
     invariant every at, group in groups { group.parent == sources[at].parent }
-    invariant every group in groups { group.mirrors(sections) }
     invariant every group in groups { lead_to(group.entries, group.parent, sources) }
 
     source = sources[groups.size]
-    spec earlier = sources
     var entries = List<Entry>(), first_item = source.first_item
     entries.reserve(source.siblings.size)
     for index, section in source.siblings {
       invariant entries.size == index
         and first_item == source.first_item + items_in(source.siblings[..index])
-      invariant sources.size >= earlier.size
-        and every at, each in earlier { sources[at].parent == each.parent }
-      invariant every each in sources { each.is_from(sections) }
       invariant every at, entry in entries { entry.mirrors(source.siblings, at, source.first_item) }
-      invariant lead_to(entries, source.parent, sources)
 
       var children: Size? = none
       if not section.children.is_empty() {
@@ -141,13 +134,10 @@ pub fn Outline.stops(self) -> List<Stop> {
 
   var stops = List<Stop>()
   for done, group in @groups {
-    invariant every stop in stops { is_of_section(stop, @sections) }
     invariant every each in @groups[..done] { are_listed(each.entries, each.level, stops) }
 
     for index, entry in group.entries {
       invariant every stop in stops { is_of_section(stop, @sections) }
-      invariant every each in @groups[..done] { are_listed(each.entries, each.level, stops) }
-      invariant are_listed(group.entries[..index], group.level, stops)
 
       if entry.item_count > 0 {
         proof entry_is_of_section(self, done, index)

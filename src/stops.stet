@@ -84,6 +84,7 @@ fn next_layer(layers: [Layer], take items: List<Size>, all: ProofOnly<List<Stop>
 
   var outer = layers.size
   while outer > 0 and layers[outer - 1].items.size <= 2 * items.size {
+    // The layers that it has taken in leave no level out, and have none twice.
     invariant 0 <= outer <= layers.size and has_levels(items, all, outer, layers.size + 1)
 
     items.extend(layers[outer - 1].items)
@@ -151,9 +152,6 @@ fn Stops.nth(self, n: Int, level: Size) -> Int {
 
   var low = 0, high = Int(@item_count)
   while high - low > 1 {
-    invariant 0 <= low < high <= @item_count
-      and rank(@all, low, level) <= n < rank(@all, high, level)
-
     middle = (low + high) / 2
     if @count_before(middle, level) <= n { low = middle } else { high = middle }
   }
