@@ -1,5 +1,8 @@
 # Notes
 
+## Open questions
+- The ticket says that no move of any length may go through all the sections, and also that outside the zone a drag is as today. Today, fine control has a speed for each mark, so a move visits each mark that it crosses, at most one for each pixel. That's unchanged. It only comes to all the sections on a rail that's long enough to label them all. Is that acceptable? Avoiding it would change the speeds.
+
 ## Rules that always hold
 1. Moving down the rail never moves backward in the list, however far from the rail the finger is. That includes the section zone, and the way in or out of it.
 2. Touching any part of a label lands on exactly the first item of its section.
@@ -34,3 +37,4 @@
 - A section reach that's at most `near` is allowed, and makes no zone.
 - All of a move's travel counts at the distance where it ends. Changing sides within the zone keeps the tally.
 - After a step, fine control starts from the middle of that item. A step with no stop to go to changes nothing, not even how far fine control has got through an item.
+- A rail can be a `const` only up to about 4,000 sections. Beyond that it shares its stops with its drags, so that a touch doesn't copy them, and a constant can't hold what's shared.

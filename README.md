@@ -1,10 +1,10 @@
 # indexrail
-The letters or dates down the edge of a long list, for jumping around it. You give it nested sections with their item counts and label sizes, and the rail's length. It chooses the labels that fit, stands dots in for the rest, and maps between touches and items, even if one section has three items and the next has a billion. You do the drawing.
+The letters or dates down the edge of a long list, for jumping around it. You give it nested sections with their item counts and label sizes, and the rail's length. It chooses the labels that fit, stands dots in for the rest, and maps between touches and items, even if one section has three items and the next has a billion. It also names the section under the finger, and steps from section to section. You do the drawing.
 
 Add it to your project with `stet add PATH/TO/indexrail ui/indexrail`, and then:
 
 ```stet
-import ui/indexrail { Section, lay_out }
+import ui/indexrail { FineControl, Section, lay_out }
 
 fn main() {
   // A section has a name, the size of its label, and either an item count or more sections.
@@ -34,6 +34,20 @@ fn main() {
 
   // When the list scrolls, move the thumb.
   if rail.position_of(drag.item()) is some(position) { Console.print("thumb at {position}") }
+
+  // The bubble beside the finger names the sections that hold an item, even those with no label.
+  if rail.sections_of(50_045) is some(sections) {
+    Console.print(sections.reversed().map(section => section.name).join(" "))  // Feb 2026
+  }
+
+  // A keyboard or a screen reader steps by months, or at level 1 by years.
+  if rail.next_stop(50_045) is some(item) { Console.print("scroll to {item}") }  // Mar, at 50055
+  if rail.previous_stop(50_045, 1) is some(item) { Console.print("scroll to {item}") }  // 2026, at 43
+
+  // So can a finger, in a zone beside the rail. There, every 12 pixels are one step.
+  var by_months = rail.start_drag(0, FineControl { section_reach: 120 })
+  Console.print("scroll to {by_months.move_to(12, 100)}")  // Dec, at 3
+  Console.print("scroll to {by_months.move_to(36, 100)}")  // Feb, at 50043
 }
 ```
 
@@ -48,10 +62,17 @@ Positions and sizes are whole numbers, from 0 at the top of the rail. Use any un
 | `rail.marks` | The labels and dots from top to bottom, each with its `kind`, `start`, `size`, `first_item`, `item_count`, and the `path` of indexes to its section. |
 | `rail.item_at(position)` | The item for a touch. At 0 and above the rail that's the first, and from its length on it's the last. The last pixel leads to the last item too, unless a label covers it or it's the only pixel. |
 | `rail.position_of(item)` | Where to draw the thumb, from 0 to `length - 1`. That's the first of those positions that leads to the item, or else to the nearest item before it. It's none if there's no such item. |
+| `rail.sections_of(item)` | The sections that hold an item, from the major to the innermost. Each is a `SectionInfo`, with its `name`, `path`, `first_item` and `item_count`. |
+| `rail.section_at(path)` | That one section, or none if the path is empty, or leads to no section or to an empty one. |
+| `rail.mark_of(item)` | The index in `marks` of the mark to highlight, which is the innermost label or dot that includes the item. It's none if there are no marks. |
+| `rail.next_stop(item, level)` | The nearest stop after an item, or none. |
+| `rail.previous_stop(item, level)` | The nearest stop before an item, or none. From the middle of a section, that's its beginning. |
 | `rail.start_drag(position, control)` | A `Drag` to keep until the finger lifts or the rail is laid out again. |
 | `drag.move_to(position, distance)` | The item to show after a move. |
 
-`style` and `control` are optional, and so is each of their fields, as in `Style { gap: 2 }`.
+Asking about an item that doesn't exist gives none. Sections are named and stopped at whether or not they have a label, but never if they're empty. Majors are level 1, their children level 2, and so on. A level's stops are the first items of the sections at that level or an outer one, and with no level, every section counts.
+
+`level`, `style` and `control` are optional, and so is each field of the last two, as in `Style { gap: 2 }`.
 
 | Field | Default | Meaning |
 |-|-|-|
@@ -61,12 +82,17 @@ Positions and sizes are whole numbers, from 0 at the top of the rail. Use any un
 | `FineControl.near` | 40 | Up to this distance, a finger counts as on the rail. |
 | `FineControl.far` | 240 | From this distance on, control is at its finest. It has to be more than `near`. |
 | `FineControl.item_travel` | 8 | At the finest, the least that a finger travels for each item. |
+| `FineControl.section_reach` | 0 | Beyond `near` and up to this distance is the section zone, so by default there's none. It has to be less than `far`. |
+| `FineControl.section_travel` | 12 | In the zone, how far a finger travels for each step. |
+| `FineControl.level` | none | The level of those steps. |
 
-Lengths and sizes go up to 2^31 - 1, and a label or a dot is at least 1. Passing a number outside its range panics. A total of more than 2^56 items fails with `TooManyItems`.
+A move that ends in the zone adds its travel to a tally. Each whole `section_travel` comes off it and takes one step, to the next stop going down or the previous going up. The list holds still between steps, and for a step with no stop to go to. A move that ends outside the zone clears the tally.
+
+Lengths and sizes go up to 2^31 - 1. A label, a dot, a travel and a level are each at least 1. Passing a number outside its range panics. A total of more than 2^56 items fails with `TooManyItems`.
 
 ## What's proved
 For every rail that `lay_out` returns:
-- Moving down the rail never moves backward in the list, and every touch lands on an item that exists. Both hold for a drag too, at any distance.
+- Moving down the rail never moves backward in the list, and every touch lands on an item that exists. Both hold for a drag too, at any distance, including in the section zone and on the way in or out of it.
 - Touching any part of a label lands on exactly the first item of its section.
 - Touching the last pixel leads to the last item, unless a label covers it or it's the only pixel.
 - A drag that has stayed near the rail gives the same items as a touch. One that comes back from fine control may not, until the finger has caught up with the list.
@@ -74,16 +100,22 @@ For every rail that `lay_out` returns:
 - If the rail is long enough for one dot and its gap, every item belongs to a major label or dot. If it's long enough for the labels of all the major sections that have items, with their gaps, they're all shown, whatever minor ones there are.
 - A minor label or dot is shown only when its parent's label is.
 - Every item's thumb is on the rail, at the first position there that leads to it, or else to the nearest item before it. A later item's thumb is never higher.
-- At the finest control, a move of one pixel skips no item, and a longer move takes at least `item_travel` for each item that it passes over. Off the rail, every move along it counts for at least a fraction of an item, until the list ends.
+- At the finest control, a move of one pixel skips no item, and a longer move takes at least `item_travel` for each item that it passes over. Off the rail and past the section zone, every move along it counts for at least a fraction of an item, until the list ends.
+- Every item has its sections named, one for each level from its major to one with no children, and they all hold it. A path gives a section just when it leads to one that has items. Each has the name, first item and count that your sections give it.
+- Next and previous land on exactly the first item of a section of their level or an outer one, and pass over no such section that has items. They give none only if there's no such stop or item.
+- A move in the section zone goes exactly one of those stops for each whole `section_travel` in its tally, until the stops run out. With no step to take, it leaves the list where it is. A move outside the zone clears the tally.
+- If there are marks, every item has one to highlight, which is the lowest on the rail that includes it.
 
-These proofs are about calls that return. They don't say which labels are shown when not all fit, or that a minor one is shown at all, or how the room is divided, or how fast a drag is, beyond that limit at the finest.
+These proofs are about calls that return. They don't say which labels are shown when not all fit, or that a minor one is shown at all, or how the room is divided, or how fast a drag is outside the section zone, beyond that limit at the finest.
 
 ## What's only tested
 - Which labels are chosen when not all fit, and which minor ones are. That includes that a minor label never costs a major one its place on such a rail, and that a crowd of small minor sections keeps to its share, or to the room of one dot.
 - That the room follows the blend, that each omitted run has one dot of `dot_size` in its middle, and that the list scrolls evenly through a section, including the last one. These and the choice of labels are compared with a plain model, on generated lists of three levels and on the shortest rails.
 - How fast a drag is at each distance, that it's slower off the rail than on it at every level of nesting, and that it gets slower farther out, with the default control and with others.
+- That the lowest mark that includes an item is the innermost, and that outside the section zone a drag is the same as one with no zone.
+- That lookups, steps and moves in the zone don't go through all the sections. With a million, a frame's worth of them takes about 10 microseconds, though no test fails if it's slower. Each section that's named has its own path, so naming a thousand levels takes 0.3 ms, and that grows with the square of the depth. Starting a drag takes time for each mark, and a move under fine control does for each mark that it crosses.
 - The defaults, and the example above.
-- That no call panics or runs forever. The largest tests have a million sections and a thousand levels of nesting. Each is laid out in under a second, though no test fails if it's slower. Layout recurses for each level that it shows, so tens of thousands of levels could overflow the stack. They also take seconds, and so do dots that are thousands of times the size of the labels.
+- That no call panics or runs forever. The largest tests have a million sections, a thousand levels that are all shown, and half a million levels that mostly aren't. Each is laid out in under a second, though no test fails if it's slower. Layout recurses for each level that it shows, so tens of thousands of levels could overflow the stack. They also take seconds, and so do dots that are thousands of times the size of the labels.
 
 ## What's checked at run time
 The ranges of the numbers that you pass, and any index or arithmetic that the compiler hasn't proved safe. A failed check panics.

@@ -23,6 +23,7 @@ pub type Outline { groups: List<Group>, pub readonly sections: ProofOnly<List<Se
     }
   }
 
+// `parent` is the path of the section whose children these are.
 type Group { parent: ProofOnly<List<Size>>, level: Level, entries: List<Entry> }
 
 // `children` is the index of their group.

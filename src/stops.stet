@@ -8,12 +8,13 @@ pub data Stop { item: Size, level: Level }
 
 // Any number of steps is taken by counting stops, and not by visiting them. A list of all the stops
 // for each level would make that simple, but would repeat a million majors for each of a thousand
-// levels. So each level has a layer, which leaves out the stops of level `outer` and those outside
-// it.
+// levels. So each level has a layer with just the stops that are deeper than some outer level, and
+// the rest are counted from that level's layer. `all` is what the layers stand for, in proofs.
 pub type Stops { stored: Stored, pub readonly item_count: Size, all: ProofOnly<List<Stop>> }
   claim are_layers_of(@layers(), @all) and are_in_order(@all)
   claim every stop in @all { stop.item < @item_count and stop.level <= @layers().size }
 
+// `items` is sorted. `outer` is the level to go on counting from, or 0 if there are no more.
 type Layer { items: List<Size>, outer: Size }
 
 // Each drag has a copy of the stops, so a long list's are shared. A short list's aren't, because a
@@ -59,6 +60,7 @@ pub fn Stops.new(take stops: List<Stop>, item_count: Size) -> Stops {
   Stops { stored, item_count, all: proof_only(stops) }
 }
 
+// Returns a list for each level, of the stops that no outer level has.
 fn items_by_level(stops: [Stop]) -> List<List<Size>> {
   claim every stop in stops { stop.level <= result.size }
   claim every at, items in result { has_levels(items, stops, at, at + 1) }

@@ -50,6 +50,14 @@ test "the README's example" {
   expect on_rail - touched > 2000
   expect drag.move_to(116, 240) == on_rail + 1
   expect rail.position_of(drag.item()) == 108
+
+  sections = try rail.sections_of(50_045)
+  expect sections.reversed().map(section => section.name).join(" ") == "Feb 2026"
+  expect rail.next_stop(50_045) == 50_055 and rail.previous_stop(50_045, 1) == 43
+
+  var by_months = rail.start_drag(0, FineControl { section_reach: 120 })
+  expect by_months.move_to(12, 100) == 3
+  expect by_months.move_to(36, 100) == 50_043
 }
 
 test "the blend moves the labels" {
