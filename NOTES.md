@@ -1,7 +1,7 @@
 # Notes
 
 ## Open questions
-- The ticket says that no move of any length may go through all the sections, and also that outside the zone a drag is as today. Today, fine control has a speed for each mark, so a move visits each mark that it crosses, at most one for each pixel. That's unchanged. It only comes to all the sections on a rail that's long enough to label them all. Is that acceptable? Avoiding it would change the speeds.
+- What should snapping do where labels deeper than the snap level are shown, such as months on a rail that snaps to years? Going to the nearest stop of the level would take a touch on Dec's label to the start of its year, against rule 2. Sparing just the label would send the list backward below it, against rule 1. Both rules are kept: a shown label's first item counts as a stop for snapping, so a touch on or below Dec's label leads to Dec, until the next label or year. Snapping to whole years there would take hiding those labels, or an exception to rule 2.
 
 ## Rules that always hold
 1. Moving down the rail never moves backward in the list, however far from the rail the finger is. That includes the section zone, and the way in or out of it.
@@ -10,12 +10,14 @@
 4. A minor label is shown only when its parent's label is shown too.
 5. A minor label never costs a major label its place.
 6. Every touch lands on an item that exists, and the two mappings agree with each other. From the rail's length on, a touch leads to the last item, so under rule 8's two exceptions they need agree only for touches on the rail.
-7. Far enough from the rail, a finger can stop on any item, however large its section is.
+7. Far enough from the rail, a finger can stop on any item, however large its section is, and with any snap level.
 8. The last pixel leads to the last item, unless a label covers it or it's the only pixel. That holds for a touch, and for a drag that has stayed near the rail.
 9. Every item's thumb is on the rail, from 0 to its length less one.
 10. A step lands on exactly the first item of a section, and passes over no section of its level that has items, labeled or not.
 11. Every section that's named for an item holds that item.
-12. No lookup or step goes through all the sections, and nor does a move of any length in the section zone.
+12. No touch, lookup or step goes through all the sections, and nor does a move of any length in the section zone. A move under fine control may visit each mark that it crosses.
+13. With a snap level, a touch on the rail, short of its last pixel, lands on the first item of a section.
+14. Snapping never takes a touch out of the section of the snap level that it's in without snapping.
 
 ## Other rules
 - A section holds either items or other sections. Top-level labels are major, and all the others are minor.
@@ -26,8 +28,11 @@
 - A minor section is large if its own share is enough for its label, and exactly enough counts. A small one gets no label while its run has a large one with a greater share.
 - A minor label has to fit, with the marks already there, in the share of each run that was split to reach it. A crowd of small sections gets one share, and its labels and dots divide that.
 - A run of omitted siblings has one dot. It goes without only if the rail, or the room below its parent's label, is too short for a dot.
-- The list holds still while a finger crosses a label, and scrolls evenly through the section in the space below it.
+- The list holds still while a finger crosses a label. With no snap level, it scrolls evenly through the section in the space below it.
 - The last scrolling stretch is the pixels below the last mark if that's a label, all of its room if it's a dot, and the whole rail if there's no mark. If it has more items than pixels, it scrolls evenly from its first item to its last: counting both from 0, pixel k leads to item k × (items − 1) ÷ (pixels − 1), rounded down. If it's one pixel, that leads to the last item.
+- With a snap level, a touch goes back from the item that those rules give it to the nearest stop of that level or first item of a labeled section. The last pixel and touches off either end aren't snapped.
+- So a dot that's deeper than the snap level may lead to an item before its run, and a section that no pixel leads into isn't reached by snapping either.
+- A drag snaps when it starts and while it's near the rail. Farther out, it goes on from the item that's showing, with the speeds and steps of a rail that doesn't snap.
 - Position 0 leads to the first item, even on a rail of one pixel.
 - A parent's label and its first child's lead to the same item, whose thumb is at the parent's.
 - Moving only sideways never moves the list.
