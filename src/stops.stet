@@ -127,6 +127,13 @@ pub fn Stops.step(self, item: Int, steps: i128, level: Level?) -> Int? {
   none
 }
 
+// Returns the nearest stop of any level at or before an item, or none if there's no such stop.
+pub fn Stops.at_or_before(self, item: Int) -> Int? {
+  depth = @layers().size
+  passed = @count_before(item + 1, depth)
+  if passed > 0 { @nth(passed - 1, depth) } else { none }
+}
+
 // How many of a level's stops come before an item.
 fn Stops.count_before(self, item: Int, level: Size) -> Int {
   proved require level <= @layers().size

@@ -26,6 +26,12 @@ test "any number of steps goes as far as that many single ones" (
   }
 }
 
+test "the stop at or before an item is the nearest, whatever its level" (levels: List<Deep>) {
+  stops = stops_of(levels)
+  expect stops.at_or_before(-1) is none
+  for item in 0..2 * levels.size { expect stops.at_or_before(item) == item - item % 2 }
+}
+
 test "a thousand levels take few layers to count, and few copies of each stop" {
   // There are as many stops at each level, or fewer and fewer, or more and more, or nearly all
   // majors.
