@@ -11,6 +11,7 @@ import ./src/layout { Layout, are_true_to, label_every_major, stand_for }
 import ./src/outline { Outline, are_holders, begins_section, has_items_at }
 import ./src/section { count_items, items_in }
 import ./src/slots { room_for_labels }
+import ./src/snap { snap_stops }
 import ./src/spacing
 import ./src/stops { Stops }
 import ./src/track { Track }
@@ -76,9 +77,15 @@ pub fn lay_out(sections: [Section], length: Length, style: Style = Style {}) -> 
 
   item_count = count_items(sections)
   if item_count == 0 or length == 0 { return none }
-  Layout { marks, track, .. } = Layout.new(sections, item_count, length, style)
+  var laid_out = Layout.new(sections, item_count, length, style)
   all_sections = Outline.new(sections)
-  Rail { marks, track, stops: Stops.new(all_sections.stops(), item_count), outline: all_sections }
+  all_stops = all_sections.stops()
+  laid_out.track.snap_to(
+    style.snap_level.map(level => snap_stops(all_stops, level, laid_out.marks, item_count))
+  )
+
+  Layout { marks, track, .. } = take laid_out
+  Rail { marks, track, stops: Stops.new(all_stops, item_count), outline: all_sections }
 }
 
 pub fn Rail.length(self) -> Int { @track.length }
@@ -89,6 +96,7 @@ fn Rail.has_item(self, item: Int) -> Bool { 0 <= item < @item_count() }
 
 // Returns the item that a touch leads to. Above the rail that's the first item, and from its length
 // on it's the last. So is the last pixel's, unless a label covers it or it's the only pixel.
+// With a snap level, any other touch goes back to the nearest stop of that level, or label.
 pub fn Rail.item_at(self, position: Int) -> Int {
   claim 0 <= result < @item_count()
   claim if position <= 0 { result == 0 }

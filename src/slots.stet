@@ -4,6 +4,7 @@ import ./section { Section, items_in }
 import ./spacing {
   Demand, Percent, Weight, blended_weights, fits_in_share, share_out, share_out_by_crowd,
 }
+import ./stops { Level }
 import ./units { Extent, Length }
 
 pub data Style {
@@ -12,6 +13,8 @@ pub data Style {
   dot_size: Extent = 4,
   // The least clear space below each label or dot.
   gap: Length = 4,
+  // With a level, a touch goes back to the nearest of its stops, though never past a label.
+  snap_level: Level? = none,
 }
 
 // One section that has a label, or a run of them that share a dot. `index` is that of the first

@@ -1,4 +1,5 @@
 // Maps positions on the rail to items of the list. It knows nothing of sections or labels.
+import ./stops { Stops }
 import ./units { Extent, Length }
 
 // A stretch of the rail, and the items that it leads to. Its first `hold` pixels, where a label is
@@ -35,6 +36,7 @@ pub type Track {
   pub readonly bands: List<Band>,
   pub readonly length: Length,
   pub readonly item_count: Size,
+  pub readonly snap_stops: Stops?,  // What a touch goes back to, if the track snaps.
 }
   claim @length == (if @bands.last() is some(band) { band.end() } else { 0 })
   claim @item_count == (if @bands.last() is some(band) { band.end_item() } else { 0 })
@@ -48,7 +50,9 @@ pub type Track {
     }
   }
 
-pub fn Track.new() -> Track { Track { bands: [], length: 0, item_count: 0 } }
+pub fn Track.new() -> Track {
+  Track { bands: [], length: 0, item_count: 0, snap_stops: none }
+}
 
 // Adds a band below the others, for the next `item_count` items of the list.
 pub fn Track.push(edit self, length: Extent, hold: Length, item_count: Size) {
@@ -62,13 +66,28 @@ pub fn Track.push(edit self, length: Extent, hold: Length, item_count: Size) {
   @item_count += item_count
 }
 
+pub fn Track.snap_to(edit self, take stops: Stops?) { @snap_stops = stops }
+
 // Whether every band leads to an item. A band with no items of its own, such as that of a year's
 // label, leads to the first item below it.
 pub spec fn Track.is_complete(self) -> Bool { @bands.last() is some(band) and band.item_count > 0 }
 
+// Returns the item that a touch leads to. The last pixel doesn't snap, so that it still reaches the
+// end of the list.
+pub fn Track.item_at(self, position: Int) -> Int {
+  proved require @is_complete()
+
+  item = @unsnapped_item_at(position)
+  if position < @length - 1 and @snap_stops is some(stops) {
+    return stops.at_or_before(item) else panic("the list's first item is a stop")
+  }
+
+  item
+}
+
 // A finger can slide off either end of the rail, which leads to that end of the list. If the rail
 // has only one pixel, that leads to the first item.
-pub fn Track.item_at(self, position: Int) -> Int {
+pub fn Track.unsnapped_item_at(self, position: Int) -> Int {
   proved require @is_complete()
   claim 0 <= result < @item_count
   claim if position <= 0 { result == 0 }

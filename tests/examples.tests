@@ -19,7 +19,7 @@ fn letters(item_counts: [Size]) -> List<Section> {
 }
 
 test "the defaults are those that the README lists" {
-  expect Style {} == Style { proportional_percent: 50, dot_size: 4, gap: 4 }
+  expect Style {} == Style { proportional_percent: 50, dot_size: 4, gap: 4, snap_level: none }
   expect FineControl {} == FineControl {
     near: 40,
     far: 240,

@@ -1,0 +1,140 @@
+// Snapping a touch to the beginning of its section.
+import indexrail { Level, Rail, Section, Style, lay_out }
+import sim
+import tasks
+import ./generated { Case, Depth }
+import ./photos { photo_rail }
+
+// Its marks are A, C, a dot for D to F, and G.
+fn contacts_rail(snap_level: Level? = 1) -> Rail {
+  letters = [("A", 60), ("B", 0), ("C", 300), ("D", 5), ("E", 8), ("F", 7), ("G", 100)]
+  sections = letters.map(((name, item_count)) => Section(name, 12, item_count))
+  lay_out(sections, 70, Style { snap_level }) else panic("there are items")
+}
+
+fn items_at(rail: Rail, positions: [Int]) -> List<Int> { positions.map(at => rail.item_at(at)) }
+
+fn mark_starts(rail: Rail) -> List<Int> { rail.marks.map(mark => Int(mark.start)) }
+
+test "a touch below a letter leads to its first item" {
+  expect mark_starts(contacts_rail()) == [0, 16, 42, 54]
+  expect items_at(contacts_rail(), [15, 16, 37, 68]) == [0, 60, 60, 380]
+  expect items_at(contacts_rail(none), [15, 16, 37, 68]) == [45, 60, 330, 446]
+}
+
+test "a snap level below 1 is refused" {
+  sim.allow_panics(1)
+  snap_level = each(0, -1)
+  expect tasks.isolated(() => Style { snap_level }) fails tasks.StopReport { .. }
+}
+
+test "a touch snaps to a section that has no label" {
+  expect items_at(contacts_rail(), [38, 41, 42, 48, 49, 53]) == [360, 360, 365, 365, 373, 373]
+}
+
+test "the last pixel and touches off either end don't snap" {
+  expect items_at(contacts_rail(), [-1, 69, 70]) == [0, 479, 479]
+  expect items_at(contacts_rail(), [Int.min_value(), Int.max_value()]) == [0, 479]
+}
+
+test "thumbs follow where the snapped touches lead" {
+  rail = contacts_rail()
+  expect [59, 359, 370, 478, 479].filter_map(item => rail.position_of(item)) == [0, 16, 42, 54, 69]
+}
+
+test "a touch snaps to whole years, or to whole months" {
+  expect mark_starts(photo_rail(60, 1)) == [0, 18, 42]
+  expect items_at(photo_rail(60, 1), [15, 41, 58]) == [0, 43, 50_140]
+  expect items_at(photo_rail(60, each(2, 9, Int.max_value())), [15, 41, 58]) == [3, 43, 50_140]
+  expect items_at(photo_rail(100, 2), [66, 68, 69, 98]) == [43, 50_043, 50_050, 50_140]
+}
+
+test "a rail with no marks snaps too" {
+  rail = photo_rail(5, 1)
+  expect rail.marks.is_empty()
+  expect items_at(rail, [0, 1, 2, 3, 4]) == [0, 43, 43, 43, 50_144]
+}
+
+test "a label deeper than the snap level leads to its section, and so do the pixels below it" {
+  months = [("Jan", 400), ("Feb", 400), ("Mar", 1), ("Apr", 1)]
+  year = Section.group("2026", 14, months.map(((name, count)) => Section(name, 10, count)))
+  style = Style { proportional_percent: 100, snap_level: 1 }
+  rail = try lay_out([year, Section("Undated", 14, 5)], 104, style)
+  expect rail.marks.map(mark => mark.kind)
+    == [:label("2026"), :label("Jan"), :label("Feb"), :dot, :label("Undated")]
+  expect mark_starts(rail) == [0, 18, 48, 78, 86]
+  expect items_at(rail, [47, 48, 57, 77, 78, 85, 86]) == [0, 400, 400, 400, 400, 400, 802]
+}
+
+test "the longest rail and list snap" {
+  sections = [Section("A", 1, 1 << 55), Section("B", 1, 1 << 55)]
+  rail = try lay_out(sections, 0x7fff_ffff, Style { snap_level: 1 })
+  expect items_at(rail, [1 << 29, 0x7fff_fffd, 0x7fff_fffe]) == [0, 1 << 55, (1 << 56) - 1]
+}
+
+const fixed_rail = contacts_rail()
+
+test "a rail that snaps can be a constant" { expect fixed_rail.item_at(37) == 60 }
+
+fn snapping_rail(case: Case, snap_level: Level) -> Rail? {
+  lay_out(case.sections(), case.length, Style { ..case.style(), snap_level })
+}
+
+test "a touch goes back to the stop that a scan finds, or to a label that's nearer" (
+  case: Case,
+  level: Depth,
+) {
+  plain = case.rail() else return
+  rail = try snapping_rail(case, level)
+  stops = case.stops(level)
+  for position in -1..=case.length {
+    item = plain.item_at(position)
+    stop = try stops.last_where(each => each <= item)
+    label = plain.marks.last_where(mark => mark.kind is :label(_) and mark.start <= position)
+    is_snapped = 0 <= position < case.length - 1
+    expect rail.item_at(position)
+      == if is_snapped { max(stop, label?.first_item else 0) } else { item }
+  }
+}
+
+test "a snapped touch begins a section, stays in its own, and never goes backward" (
+  case: Case,
+  level: Depth,
+) {
+  plain = case.rail() else return
+  rail = try snapping_rail(case, level)
+  sections = case.sections_with_items()
+  for position in 0..case.length - 1 {
+    item = rail.item_at(position)
+    expect item <= rail.item_at(position + 1)
+    expect sections.any(section => section.first_item == item)
+    for section in sections.filter(section => section.path.size <= level) {
+      (first, end) = (section.first_item, section.first_item + section.item_count)
+      expect (first <= item < end) == (first <= plain.item_at(position) < end)
+    }
+  }
+
+  for mark in rail.marks.filter(mark => mark.kind is :label(_)) {
+    for position in mark.start..mark.end() { expect rail.item_at(position) == mark.first_item }
+  }
+}
+
+test "a thumb is at the first touch that gets nearest to its item" (case: Case, level: Depth) {
+  rail = snapping_rail(case, level) else return
+  touched = List.filled_by(case.length, position => rail.item_at(position))
+  for item in case.edge_items().filter(item => 0 <= item < rail.item_count()) {
+    expect rail.position_of(item) == touched.find(try touched.last_where(each => each <= item))
+  }
+}
+
+test "snapping changes no mark, lookup or step" (case: Case, level: Depth, step_level: Depth?) {
+  plain = case.rail() else return
+  rail = try snapping_rail(case, level)
+  expect rail.marks == plain.marks
+  for item in case.edge_items() {
+    expect rail.sections_of(item) == plain.sections_of(item)
+    expect rail.mark_of(item) == plain.mark_of(item)
+    expect rail.next_stop(item, step_level) == plain.next_stop(item, step_level)
+    expect rail.previous_stop(item, step_level) == plain.previous_stop(item, step_level)
+  }
+}
