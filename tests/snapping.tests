@@ -1,5 +1,5 @@
 // Snapping a touch to the beginning of its section.
-import indexrail { Level, Rail, Section, Style, lay_out }
+import indexrail { Drag, FineControl, Level, Rail, Section, Style, lay_out }
 import sim
 import tasks
 import ./generated { Case, Depth }
@@ -136,5 +136,75 @@ test "snapping changes no mark, lookup or step" (case: Case, level: Depth, step_
     expect rail.mark_of(item) == plain.mark_of(item)
     expect rail.next_stop(item, step_level) == plain.next_stop(item, step_level)
     expect rail.previous_stop(item, step_level) == plain.previous_stop(item, step_level)
+  }
+}
+
+fn items_along(edit drag: Drag, positions: [Int], distance: Int) -> List<Int> {
+  positions.map(position => drag.move_to(position, distance))
+}
+
+test "a drag snaps when it starts, and while it's near the rail" {
+  var drag = contacts_rail().start_drag(30)
+  expect drag.item() == 60
+  expect items_along(edit drag, [37, 43, 41], 40) == [60, 365, 360]
+  expect items_along(edit drag, [68, 69, 68], -40) == [380, 479, 380]
+}
+
+test "fine control goes on from the snapped item, and back on the rail the list waits" {
+  var drag = contacts_rail().start_drag(30)
+  expect items_along(edit drag, [38, 46], 240) == [61, 62]
+  expect items_along(edit drag, [45, 37], 0) == [62, 60]
+}
+
+test "the section zone steps from the snapped item, by its own level" {
+  var drag = photo_rail(100, 1).start_drag(70, FineControl { section_reach: 120, level: 2 })
+  expect drag.item() == 43
+  expect items_along(edit drag, [82, 94], 100) == [50_043, 50_050]
+}
+
+test "far from the rail, a finger still stops on every item" {
+  var drag = contacts_rail().start_drag(0)
+  for item in 0..480 { expect drag.move_to(8 * item, 240) == item }
+}
+
+type Coordinate = Int where -50 <= it <= 550
+type Distance = Int where -300 <= it <= 300
+
+test "near the rail, a drag goes where a snapped touch does, unless that's against the finger" (
+  case: Case,
+  level: Depth,
+  start: Coordinate,
+  moves: List<(i8, Distance)>,
+) {
+  rail = snapping_rail(case, level) else return
+  var drag = rail.start_drag(start, FineControl { section_reach: 120 }), position = Int(start)
+  expect drag.item() == rail.item_at(start)
+  for (travel, distance) in moves {
+    before = drag.item()
+    position += travel
+    after = drag.move_to(position, distance)
+    expect after == before or (after - before).sign() == Int(travel).sign()
+    if distance.abs() > 40 { continue }
+
+    touched = rail.item_at(position)
+    expect after == if (touched - before).sign() == Int(travel).sign() { touched } else { before }
+  }
+}
+
+test "off the rail, snapping changes no speed or step" (
+  case: Case,
+  level: Depth,
+  moves: List<(i8, Distance)>,
+) {
+  plain_rail = case.rail() else return
+  rail = try snapping_rail(case, level)
+
+  // At either end, both drags start on the same item.
+  control = FineControl { section_reach: 120 }
+  var position = each(0, Int(case.length))
+  var plain = plain_rail.start_drag(position, control), drag = rail.start_drag(position, control)
+  for (travel, distance) in moves.filter(move => move.1.abs() > 40) {
+    position += travel
+    expect drag.move_to(position, distance) == plain.move_to(position, distance)
   }
 }
