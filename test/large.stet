@@ -35,6 +35,8 @@ fn check(name: Str, sections: [Section], length: Length) {
     if drag.move_to(Int.max_value(), 240) != rail.item_count() - 1 { panic("a drag stops short") }
     if proportional_percent == 50 { check_frames(rail) }
   }
+
+  for snap_level in [1, 500] { check_snapping(sections, length, snap_level) }
 }
 
 // Makes the calls that an app would on each frame, at items all through the list.
@@ -67,6 +69,30 @@ fn check_frames(rail: Rail) {
   }
 
   Console.print("  a frame's lookups, steps and moves in {(Clock.monotonic() - started) / frames}")
+}
+
+// Touches a rail that snaps, all the way down, and finds the thumb for each touch.
+fn check_snapping(sections: [Section], length: Length, snap_level: Level) {
+  started = Clock.monotonic()
+  rail = lay_out(sections, length, Style { snap_level }) else panic("there's no rail")
+  laid_out = Clock.monotonic()
+
+  touches = 1000
+  var drag = rail.start_drag(0)
+  for touch in 0..touches {
+    position = (length - 1) * touch / touches
+    item = rail.item_at(position)
+    if item > 0 and rail.next_stop(item - 1) != item { panic("a touch begins no section") }
+    if drag.move_to(position, 0) != item { panic("a drag doesn't snap as a touch does") }
+
+    thumb = rail.position_of(item) else panic("an item has no thumb")
+    if thumb > position or rail.item_at(thumb) != item { panic("a thumb leads elsewhere") }
+  }
+
+  took = (Clock.monotonic() - laid_out) / touches
+  Console.print(
+    "  snapping to level {snap_level}: in {laid_out - started}, and a touch and its thumb in {took}"
+  )
 }
 
 // Their sizes range from one item to a billion.
