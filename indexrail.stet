@@ -8,12 +8,14 @@ pub module
 
 import ./src/drag
 import ./src/layout { Layout, are_true_to, label_every_major, stand_for }
-import ./src/outline { Outline, are_holders, begins_section, has_items_at }
-import ./src/section { count_items, items_in }
+import ./src/outline {
+  Outline, are_holders, begins_section, first_item_begins_major, has_items_at, section_begins,
+}
+import ./src/section { count_items, items_before, items_in }
 import ./src/slots { room_for_labels }
-import ./src/snap { snap_stops }
+import ./src/snap { has_deeper_label, snap_stops }
 import ./src/spacing
-import ./src/stops { Stops }
+import ./src/stops { Stops, is_within }
 import ./src/track { Track }
 import ./src/units
 
@@ -56,7 +58,7 @@ pub fn lay_out(sections: [Section], length: Length, style: Style = Style {}) -> 
     rail.length() == length
       and rail.item_count() == items_in(sections)
       and rail.keeps_marks_apart(style.gap)
-      and rail.leads_where_marks_say()
+      and rail.leads_where_marks_say(style.snap_level)
       and are_true_to(rail.marks, sections)
       and identical(rail.sections(), sections)
   }
@@ -65,6 +67,8 @@ pub fn lay_out(sections: [Section], length: Length, style: Style = Style {}) -> 
   claim if succeeds and result is some(rail) and length > 1 and not rail.has_label_at(length - 1) {
     rail.item_at(length - 1) == items_in(sections) - 1
   }
+
+  claim if succeeds and result is some(rail) { rail.snaps_to(style.snap_level) }
 
   // A rail with no marks would keep all of those rules, so these say what has to be shown.
   claim if succeeds and result is some(rail) and style.dot_size + style.gap <= length {
@@ -80,12 +84,16 @@ pub fn lay_out(sections: [Section], length: Length, style: Style = Style {}) -> 
   var laid_out = Layout.new(sections, item_count, length, style)
   all_sections = Outline.new(sections)
   all_stops = all_sections.stops()
+  proof first_item_begins_major(sections)
   laid_out.track.snap_to(
     style.snap_level.map(level => snap_stops(all_stops, level, laid_out.marks, item_count))
   )
 
   Layout { marks, track, .. } = take laid_out
-  Rail { marks, track, stops: Stops.new(all_stops, item_count), outline: all_sections }
+  rail = Rail { marks, track, stops: Stops.new(all_stops, item_count), outline: all_sections }
+  prove rail.snaps_to(style.snap_level)
+  proof marks_can_be_snapped_to(rail, style.snap_level)
+  rail
 }
 
 pub fn Rail.length(self) -> Int { @track.length }
@@ -206,21 +214,62 @@ pub spec fn Rail.keeps_marks_apart(self, gap: Int) -> Bool {
   }
 }
 
-// All of a label leads to its first item, and all of a dot leads into its run.
-pub spec fn Rail.leads_where_marks_say(self) -> Bool {
+// All of a label leads to its first item, and all of a dot leads into its run. A dot that's deeper
+// than the snap level only does before snapping.
+pub spec fn Rail.leads_where_marks_say(self, snap_level: Level?) -> Bool {
   every mark in @marks {
     every position in mark.start..mark.start + mark.size {
       match mark.kind {
         :label(_) => @item_at(position) == mark.first_item
-        :dot => mark.first_item <= @item_at(position) < mark.first_item + mark.item_count
+        :dot => is_in_run(@unsnapped_item_at(position), mark)
+          and (is_in_run(@item_at(position), mark) or not is_within(mark.path.size, snap_level))
       }
     }
   }
 }
 
+spec fn is_in_run(item: Int, dot: Mark) -> Bool {
+  dot.first_item <= item < dot.first_item + dot.item_count
+}
+
+pub spec fn Rail.unsnapped_item_at(self, position: Int) -> Int {
+  @track.unsnapped_item_at(position)
+}
+
+// With a level, a touch short of the last pixel goes back to the nearest item that it can snap to.
+// No other touch is changed.
+pub spec fn Rail.snaps_to(self, snap_level: Level?) -> Bool {
+  every position: Int {
+    (item, unsnapped) = (@item_at(position), @unsnapped_item_at(position))
+    if snap_level is some(level) and 0 <= position < @length() - 1 {
+      item <= unsnapped
+        and @can_snap_to(item, level)
+        and every other in item + 1..=unsnapped { not @can_snap_to(other, level) }
+    } else {
+      item == unsnapped
+    }
+  }
+}
+
+pub spec fn Rail.can_snap_to(self, item: Int, level: Level) -> Bool {
+  @is_stop(item, level) or has_deeper_label(@marks, item, level)
+}
+
 pub spec fn Rail.has_label_at(self, position: Int) -> Bool {
   any mark in @marks {
     mark.kind is :label(_) and mark.start <= position < mark.start + mark.size
+  }
+}
+
+// A touch can snap to the first item of any label, and of a dot that's no deeper than the level.
+proof fn marks_can_be_snapped_to(rail: Rail, snap_level: Level?) {
+  require are_true_to(rail.marks, rail.sections())
+  claim every mark in rail.marks {
+    if snap_level is some(level) and (mark.kind is :label(_) or mark.path.size <= level) {
+      rail.can_snap_to(mark.first_item, level)
+    }
+  } by {
+    section_begins(rail.sections(), mark.path)
   }
 }
 
@@ -243,4 +292,29 @@ pub proof fn scrolling_forward_never_raises_the_thumb(rail: Rail, earlier: Int, 
   claim rail.position_of(earlier) is some(upper)
     and rail.position_of(later) is some(lower)
     and 0 <= upper <= lower < rail.length()
+}
+
+// `lay_out` claims what these two require of the rail, for its style's snap level.
+pub proof fn a_snapped_touch_begins_a_section(rail: Rail, level: Level, position: Int) {
+  require rail.snaps_to(level) and are_true_to(rail.marks, rail.sections())
+  require 0 <= position < rail.length() - 1
+  claim rail.is_stop(rail.item_at(position), none)
+
+  prove every mark in rail.marks { rail.is_stop(mark.first_item, none) } by {
+    section_begins(rail.sections(), mark.path)
+  }
+}
+
+pub proof fn snapping_stays_in_the_section(
+  rail: Rail,
+  level: Level,
+  position: Int,
+  section: SectionInfo,
+) {
+  require rail.snaps_to(level)
+  require section.is_true_to(rail.sections()) and section.path.size <= level
+  require section.holds(rail.unsnapped_item_at(position))
+  claim section.holds(rail.item_at(position))
+
+  section_begins(rail.sections(), section.path)
 }

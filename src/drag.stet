@@ -2,7 +2,7 @@
 // moves by how far the finger has, and the farther away, the more slowly. In between, there
 // may be a zone where it goes section by section.
 import ./stops { Level, Stops }
-import ./track { Band, Track }
+import ./track { Band, Track, never_runs_backward }
 import ./units { Extent, Length }
 
 // Distances are measured sideways from the rail.
@@ -111,6 +111,7 @@ pub fn Drag.move_to(edit self, position: Int, distance: Int) -> Int {
     // After being off the rail, the finger may have to catch up with the list before it moves it
     // again.
     target = @track.item_at(position)
+    proof never_runs_backward(@track, min(@position, position), max(@position, position))
     if (target - @item()).sign() == travel.sign() { @step = middle_step(target) }
   } else {
     @scrub(travel, beyond_near)

@@ -1,4 +1,5 @@
 // Walks down the sections, turning each group's plan into marks and the bands that they sit in.
+import ./outline { has_items_at }
 import ./section { Section, children_at, items_before, items_in, section_at }
 import ./slots { Plan, Style, covers, plan_group, room_for_labels }
 import ./track { Band, Track }
@@ -110,7 +111,7 @@ fn Layout.add_section(edit self, section: Section, path: [Size], length: Extent)
 // A dot is centered in its band, and doesn't hold the list still as a label does.
 fn Layout.add_dot(edit self, item_count: Size, path: [Size], length: Extent) {
   proved require @is_aligned() and item_count > 0 and length >= @style.dot_size + @style.gap
-  proved require @is_ready_for(path)
+  proved require @is_ready_for(path) and has_items_at(@sections, path)
   claim are_true_to(@marks, @sections)
   claim @is_aligned() and @has_grown(old self, length, item_count)
   claim stand_for(@marks, path.size, old @track.item_count, @track.item_count)
@@ -175,6 +176,7 @@ pub spec fn are_true_to(marks: [Mark], sections: [Section]) -> Bool {
 spec fn describes(mark: Mark, sections: [Section]) -> Bool {
   mark.first_item == items_before(sections, mark.path)
     and mark.item_count > 0
+    and has_items_at(sections, mark.path)
     and if mark.kind is :label(name) {
       section_at(sections, mark.path) is some(section)
         and name == section.name

@@ -230,6 +230,28 @@ spec fn are_listed(entries: [Entry], level: Level, stops: [Stop]) -> Bool {
   }
 }
 
+pub proof fn section_begins(sections: [Section], path: [Size]) {
+  require has_items_at(sections, path)
+  claim every level: Level? {
+    if is_within(path.size, level) {
+      begins_section(sections, items_before(sections, path), level)
+    }
+  }
+
+  witness = AnyPath { indexes: path }
+  prove begins_at(sections, witness.indexes, items_before(sections, path))
+}
+
+// So a touch always has a stop to snap to.
+pub proof fn first_item_begins_major(sections: [Section]) {
+  require items_in(sections) > 0
+  claim every level: Level? { begins_section(sections, 0, level) }
+
+  first = sections.find_where(section => section.item_count > 0) else return
+  prove items_in(sections[..first]) == 0
+  section_begins(sections, [first])
+}
+
 // A path that has run out of sections leads to no more.
 proof fn nothing_is_below(sections: [Section], path: [Int], size: Int) {
   require 0 <= size <= path.size

@@ -166,6 +166,7 @@ pub spec fn covers(slots: [Slot], sections: [Section], style: Style) -> Bool {
 pub spec fn Slot.matches(self, sections: [Section], style: Style) -> Bool {
   section = sections.get(@index) else return false
   @item_count > 0
+    and section.item_count > 0
     and if @is_labeled {
       @mark_size == section.label_size and @item_count == section.item_count
     } else {

@@ -11,7 +11,7 @@ pub data Stop { item: Size, level: Level }
 // levels. So each level has a layer with just the stops that are deeper than some outer level, and
 // the rest are counted from that level's layer. `all` is what the layers stand for, in proofs.
 pub type Stops { stored: Stored, pub readonly item_count: Size, all: ProofOnly<List<Stop>> }
-  claim are_layers_of(@layers(), @all) and are_in_order(@all)
+  claim are_layers_of(@layers(), @all) and are_in_order(@all) and @all.size <= 1 << 56
   claim every stop in @all { stop.item < @item_count and stop.level <= @layers().size }
 
 // `items` is sorted. `outer` is the level to go on counting from, or 0 if there are no more.
@@ -129,9 +129,20 @@ pub fn Stops.step(self, item: Int, steps: i128, level: Level?) -> Int? {
 
 // Returns the nearest stop of any level at or before an item, or none if there's no such stop.
 pub fn Stops.at_or_before(self, item: Int) -> Int? {
+  require item < Int.max_value()
+  claim never panics
+  claim terminates
+  claim if result is some(stop) { 0 <= stop <= item and @has(stop, none) }
+  claim every other: Int {
+    if other <= item and @has(other, none) { result is some(stop) and stop >= other }
+  }
+
   depth = @layers().size
   passed = @count_before(item + 1, depth)
-  if passed > 0 { @nth(passed - 1, depth) } else { none }
+  if passed == 0 { return none }
+  stop = @nth(passed - 1, depth)
+  proof ranks_count_stops(self, item, stop, none, depth)
+  stop
 }
 
 // How many of a level's stops come before an item.

@@ -49,6 +49,7 @@ pub type Track {
       @bands[j].end() <= band.start and @bands[j].end_item() <= band.first_item
     }
   }
+  claim if @snap_stops is some(stops) { stops.has(0, none) }
 
 pub fn Track.new() -> Track {
   Track { bands: [], length: 0, item_count: 0, snap_stops: none }
@@ -66,7 +67,11 @@ pub fn Track.push(edit self, length: Extent, hold: Length, item_count: Size) {
   @item_count += item_count
 }
 
-pub fn Track.snap_to(edit self, take stops: Stops?) { @snap_stops = stops }
+pub fn Track.snap_to(edit self, take stops: Stops?) {
+  proved require if stops is some(given) { given.has(0, none) }
+
+  @snap_stops = stops
+}
 
 // Whether every band leads to an item. A band with no items of its own, such as that of a year's
 // label, leads to the first item below it.
@@ -76,6 +81,13 @@ pub spec fn Track.is_complete(self) -> Bool { @bands.last() is some(band) and ba
 // end of the list.
 pub fn Track.item_at(self, position: Int) -> Int {
   proved require @is_complete()
+  claim 0 <= result <= @unsnapped_item_at(position)
+  claim if position < @length - 1 and @snap_stops is some(stops) {
+    stops.has(result, none)
+      and every other in result + 1..=@unsnapped_item_at(position) { not stops.has(other, none) }
+  } else {
+    result == @unsnapped_item_at(position)
+  }
 
   item = @unsnapped_item_at(position)
   if position < @length - 1 and @snap_stops is some(stops) {
@@ -106,6 +118,7 @@ pub fn Track.unsnapped_item_at(self, position: Int) -> Int {
 
 pub proof fn never_runs_backward(track: Track, upper: Int, lower: Int) {
   require track.is_complete(), upper <= lower
+  claim track.unsnapped_item_at(upper) <= track.unsnapped_item_at(lower)
   claim track.item_at(upper) <= track.item_at(lower)
 }
 
@@ -119,7 +132,12 @@ pub fn Track.position_of(self, item: Int) -> Int {
     if @item_at(other) <= item { @item_at(other) <= @item_at(result) }
   }
 
-  nearest = @item_at(@first_position_past(item) - 1)
+  last = @first_position_past(item) - 1
+  nearest = @item_at(last)
+  prove every other in 0..last { @item_at(other) <= nearest } by {
+    never_runs_backward(self, other, last)
+  }
+
   @first_position_past(nearest - 1)
 }
 
