@@ -268,8 +268,6 @@ proof fn marks_can_be_snapped_to(rail: Rail, snap_level: Level?) {
     if snap_level is some(level) and (mark.kind is :label(_) or mark.path.size <= level) {
       rail.can_snap_to(mark.first_item, level)
     }
-  } by {
-    section_begins(rail.sections(), mark.path)
   }
 }
 
@@ -299,10 +297,6 @@ pub proof fn a_snapped_touch_begins_a_section(rail: Rail, level: Level, position
   require rail.snaps_to(level) and are_true_to(rail.marks, rail.sections())
   require 0 <= position < rail.length() - 1
   claim rail.is_stop(rail.item_at(position), none)
-
-  prove every mark in rail.marks { rail.is_stop(mark.first_item, none) } by {
-    section_begins(rail.sections(), mark.path)
-  }
 }
 
 pub proof fn snapping_stays_in_the_section(

@@ -237,9 +237,6 @@ pub proof fn section_begins(sections: [Section], path: [Size]) {
       begins_section(sections, items_before(sections, path), level)
     }
   }
-
-  witness = AnyPath { indexes: path }
-  prove begins_at(sections, witness.indexes, items_before(sections, path))
 }
 
 // So a touch always has a stop to snap to.
@@ -248,7 +245,6 @@ pub proof fn first_item_begins_major(sections: [Section]) {
   claim every level: Level? { begins_section(sections, 0, level) }
 
   first = sections.find_where(section => section.item_count > 0) else return
-  prove items_in(sections[..first]) == 0
   section_begins(sections, [first])
 }
 

@@ -14,7 +14,6 @@ pub fn snap_stops(stops: [Stop], level: Level, marks: [Mark], item_count: Size) 
 
   var kept = stops.filter(stop => stop.level <= level)
   for done, mark in marks {
-    invariant every stop in kept { stop.item < item_count }
     invariant every item: Int {
       has_stop(kept, item, none)
         == (has_stop(stops, item, level) or has_deeper_label(marks[..done], item, level))

@@ -139,10 +139,7 @@ pub fn Stops.at_or_before(self, item: Int) -> Int? {
 
   depth = @layers().size
   passed = @count_before(item + 1, depth)
-  if passed == 0 { return none }
-  stop = @nth(passed - 1, depth)
-  proof ranks_count_stops(self, item, stop, none, depth)
-  stop
+  if passed > 0 { @nth(passed - 1, depth) } else { none }
 }
 
 // How many of a level's stops come before an item.
