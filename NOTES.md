@@ -31,7 +31,7 @@
 - The list holds still while a finger crosses a label. With no snap level, it scrolls evenly through the section in the space below it.
 - The last scrolling stretch is the pixels below the last mark if that's a label, all of its room if it's a dot, and the whole rail if there's no mark. If it has more items than pixels, it scrolls evenly from its first item to its last: counting both from 0, pixel k leads to item k × (items − 1) ÷ (pixels − 1), rounded down. If it's one pixel, that leads to the last item.
 - With a snap level, a touch goes back from the item that those rules give it to the nearest stop of that level or first item of a labeled section. The last pixel and touches off either end aren't snapped.
-- So a dot that's deeper than the snap level may lead to an item before its run, and a section that no pixel leads into isn't reached by snapping either.
+- A dot that's deeper than the snap level may lead to an item before its run.
 - A drag snaps when it starts and while it's near the rail. Farther out, it goes on from the item that's showing, with the speeds and steps of a rail that doesn't snap.
 - Position 0 leads to the first item, even on a rail of one pixel.
 - A parent's label and its first child's lead to the same item, whose thumb is at the parent's.

@@ -1,10 +1,10 @@
 # indexrail
-The letters or dates down the edge of a long list, for jumping around it. You give it nested sections with their item counts and label sizes, and the rail's length. It chooses the labels that fit, stands dots in for the rest, and maps between touches and items, even if one section has three items and the next has a billion. It also names the section under the finger, and steps from section to section. You do the drawing.
+The letters or dates down the edge of a long list, for jumping around it. You give it nested sections with their item counts and label sizes, and the rail's length. It chooses the labels that fit, stands dots in for the rest, and maps between touches and items, even if one section has three items and the next has a billion. It also names the section under the finger, steps from section to section, and can snap a touch to the beginning of its section. You do the drawing.
 
 Add it to your project with `stet add PATH/TO/indexrail ui/indexrail`, and then:
 
 ```stet
-import ui/indexrail { FineControl, Section, lay_out }
+import ui/indexrail { FineControl, Section, Style, lay_out }
 
 fn main() {
   // A section has a name, the size of its label, and either an item count or more sections.
@@ -48,6 +48,10 @@ fn main() {
   var by_months = rail.start_drag(0, FineControl { section_reach: 120 })
   Console.print("scroll to {by_months.move_to(12, 100)}")  // Dec, at 3
   Console.print("scroll to {by_months.move_to(36, 100)}")  // Feb, at 50043
+
+  // With a snap level, a touch goes back to the beginning of its month, or at level 1 its year.
+  snapping = lay_out(years, 160, Style { snap_level: 2 }) else return
+  Console.print("scroll to {snapping.item_at(100)}")  // Jan, at 43, and not partway through it
 }
 ```
 
@@ -60,7 +64,7 @@ Positions and sizes are whole numbers, from 0 at the top of the rail. Use any un
 |-|-|
 | `lay_out(sections, length, style)` | A `Rail`, or none if there are no items or the length is 0. Call it again when either changes. |
 | `rail.marks` | The labels and dots from top to bottom, each with its `kind`, `start`, `size`, `first_item`, `item_count`, and the `path` of indexes to its section. |
-| `rail.item_at(position)` | The item for a touch. At 0 and above the rail that's the first, and from its length on it's the last. The last pixel leads to the last item too, unless a label covers it or it's the only pixel. |
+| `rail.item_at(position)` | The item for a touch. At 0 and above the rail that's the first, and from its length on it's the last. The last pixel leads to the last item too, unless a label covers it or it's the only pixel. Other touches snap, if there's a snap level. |
 | `rail.position_of(item)` | Where to draw the thumb, from 0 to `length - 1`. That's the first of those positions that leads to the item, or else to the nearest item before it. It's none if there's no such item. |
 | `rail.sections_of(item)` | The sections that hold an item, from the major to the innermost. Each is a `SectionInfo`, with its `name`, `path`, `first_item` and `item_count`. |
 | `rail.section_at(path)` | That one section, or none if the path is empty, or leads to no section or to an empty one. |
@@ -79,6 +83,7 @@ Asking about an item that doesn't exist gives none. Sections are named and stopp
 | `Style.proportional_percent` | 50 | At 0, sibling sections get equal room. At 100, room follows their item counts. |
 | `Style.dot_size` | 4 | The size of a dot. |
 | `Style.gap` | 4 | The least clear space below each mark, including the last. |
+| `Style.snap_level` | none | The level whose stops a touch snaps to. By default it doesn't snap. |
 | `FineControl.near` | 40 | Up to this distance, a finger counts as on the rail. |
 | `FineControl.far` | 240 | From this distance on, control is at its finest. It has to be more than `near`. |
 | `FineControl.item_travel` | 8 | At the finest, the least that a finger travels for each item. |
@@ -86,15 +91,18 @@ Asking about an item that doesn't exist gives none. Sections are named and stopp
 | `FineControl.section_travel` | 12 | In the zone, how far a finger travels for each step. |
 | `FineControl.level` | none | The level of those steps. |
 
+With a snap level, a touch goes back to the nearest stop of that level at or before the item that it would otherwise lead to, whether or not that section has a label. But it never goes back past a label. So if you snap to years and the rail has room to label Dec, a touch on or below that label leads to Dec. The last pixel and touches off either end don't snap. A drag snaps when it starts and while it's near the rail, and farther out it goes on from the item that's showing, so it can still stop on any item. Thumbs go by where the snapped touches lead. Marks, lookups and steps don't change.
+
 A move that ends in the zone adds its travel to a tally. Each whole `section_travel` comes off it and takes one step, to the next stop going down or the previous going up. The list holds still between steps, and for a step with no stop to go to. A move that ends outside the zone clears the tally.
 
 Lengths and sizes go up to 2^31 - 1. A label, a dot, a travel and a level are each at least 1. Passing a number outside its range panics. A total of more than 2^56 items fails with `TooManyItems`.
 
 ## What's proved
-For every rail that `lay_out` returns:
+For every rail that `lay_out` returns, with or without a snap level:
 - Moving down the rail never moves backward in the list, and every touch lands on an item that exists. Both hold for a drag too, at any distance, including in the section zone and on the way in or out of it.
 - Touching any part of a label lands on exactly the first item of its section.
 - Touching the last pixel leads to the last item, unless a label covers it or it's the only pixel.
+- With a snap level, a touch on the rail, short of its last pixel, goes back from the item that it has before snapping to the nearest stop of that level or first item of a label. That's always the first item of a section, and it's still in each section of that level or an outer one that held the item. No other touch is snapped.
 - A drag that has stayed near the rail gives the same items as a touch. One that comes back from fine control may not, until the finger has caught up with the list.
 - Labels and dots never overlap, keep their gaps and stay on the rail. The labels that are chosen always fit in their room, along with their dots.
 - If the rail is long enough for one dot and its gap, every item belongs to a major label or dot. If it's long enough for the labels of all the major sections that have items, with their gaps, they're all shown, whatever minor ones there are.
@@ -113,7 +121,8 @@ These proofs are about calls that return. They don't say which labels are shown 
 - That the room follows the blend, that each omitted run has one dot of `dot_size` in its middle, and that the list scrolls evenly through a section, including the last one. These and the choice of labels are compared with a plain model, on generated lists of three levels and on the shortest rails.
 - How fast a drag is at each distance, that it's slower off the rail than on it at every level of nesting, and that it gets slower farther out, with the default control and with others.
 - That the lowest mark that includes an item is the innermost, and that outside the section zone a drag is the same as one with no zone.
-- That lookups, steps and moves in the zone don't go through all the sections. With a million, a frame's worth of them takes about 10 microseconds, though no test fails if it's slower. Each section that's named has its own path, so naming a thousand levels takes 0.3 ms, and that grows with the square of the depth. Starting a drag takes time for each mark, and a move under fine control does for each mark that it crosses.
+- That the item that a touch has before snapping is the one that it leads to with no snap level, and that a snap level changes no mark, and no speed off the rail.
+- That touches, lookups, steps and moves in the zone don't go through all the sections. With a million, a frame's lookups, steps and moves take about 10 microseconds, and a snapped touch and its thumb take under 0.2 ms, though no test fails if they're slower. Each section that's named has its own path, so naming a thousand levels takes 0.3 ms, and that grows with the square of the depth. Starting a drag takes time for each mark, and a move under fine control does for each mark that it crosses.
 - The defaults, and the example above.
 - That no call panics or runs forever. The largest tests have a million sections, a thousand levels that are all shown, and half a million levels that mostly aren't. Each is laid out in under a second, though no test fails if it's slower. Layout recurses for each level that it shows, so tens of thousands of levels could overflow the stack. They also take seconds, and so do dots that are thousands of times the size of the labels.
 

@@ -58,6 +58,9 @@ test "the README's example" {
   var by_months = rail.start_drag(0, FineControl { section_reach: 120 })
   expect by_months.move_to(12, 100) == 3
   expect by_months.move_to(36, 100) == 50_043
+
+  snapping = try lay_out(years, 160, Style { snap_level: 2 })
+  expect snapping.item_at(100) == 43 and rail.item_at(100) > 43
 }
 
 test "the blend moves the labels" {
