@@ -98,23 +98,38 @@ A move that ends in the zone adds its travel to a tally. Each whole `section_tra
 Lengths and sizes go up to 2^31 - 1. A label, a dot, a travel and a level are each at least 1. Passing a number outside its range panics. A total of more than 2^56 items fails with `TooManyItems`.
 
 ## What's proved
-For every rail that `lay_out` returns, with or without a snap level:
-- Moving down the rail never moves backward in the list, and every touch lands on an item that exists. Both hold for a drag too, at any distance, including in the section zone and on the way in or out of it.
+These hold for every rail that `lay_out` returns, with or without a snap level.
+
+Marks:
+- Labels and dots never overlap, keep their gaps and stay on the rail.
+- A minor label or dot is shown only when its parent's label is.
+- If the rail has room for one dot and its gap, every item belongs to a major label or dot.
+- If the rail has room for the label and gap of every major section that has items, all those labels are shown.
+
+Touches and thumbs:
+- Moving down the rail never moves backward in the list, and every touch lands on an item that exists.
 - Touching any part of a label lands on exactly the first item of its section.
 - Touching the last pixel leads to the last item, unless a label covers it or it's the only pixel.
-- With a snap level, a touch on the rail, short of its last pixel, goes back from the item that it has before snapping to the nearest stop of that level or first item of a label. That's always the first item of a section, and it's still in each section of that level or an outer one that held the item. No other touch is snapped.
-- A drag that has stayed near the rail gives the same items as a touch. One that comes back from fine control may not, until the finger has caught up with the list.
-- Labels and dots never overlap, keep their gaps and stay on the rail. The labels that are chosen always fit in their room, along with their dots.
-- If the rail is long enough for one dot and its gap, every item belongs to a major label or dot. If it's long enough for the labels of all the major sections that have items, with their gaps, they're all shown, whatever minor ones there are.
-- A minor label or dot is shown only when its parent's label is.
-- Every item's thumb is on the rail, at the first position there that leads to it, or else to the nearest item before it. A later item's thumb is never higher.
-- At the finest control, a move of one pixel skips no item, and a longer move takes at least `item_travel` for each item that it passes over. Off the rail and past the section zone, every move along it counts for at least a fraction of an item, until the list ends.
-- Every item has its sections named, one for each level from its major to one with no children, and they all hold it. A path gives a section just when it leads to one that has items. Each has the name, first item and count that your sections give it.
-- Next and previous land on exactly the first item of a section of their level or an outer one, and pass over no such section that has items. They give none only if there's no such stop or item.
-- A move in the section zone goes exactly one of those stops for each whole `section_travel` in its tally, until the stops run out. With no step to take, it leaves the list where it is. A move outside the zone clears the tally.
-- If there are marks, every item has one to highlight, which is the lowest on the rail that includes it.
+- With a snap level, a touch goes back to the nearest item that begins either a labeled section, or any section of that level or an outer one. So it always lands on a section's first item, and never leaves its section of that level. The last pixel and touches off either end don't snap.
+- Every item's thumb is on the rail, at the first position that leads to that item. If none does, it shares the thumb of the nearest earlier item that a position leads to. A later item's thumb is never higher.
 
-These proofs are about calls that return. They don't say which labels are shown when not all fit, or that a minor one is shown at all, or how the room is divided, or how fast a drag is outside the section zone, beyond that limit at the finest.
+Drags:
+- A drag always shows an item that exists, and never moves the list against the finger, however its distance from the rail changes.
+- A drag that has stayed near the rail gives the same items as a touch. After fine control or the section zone it may not, until the finger has caught up with the list.
+- From `far` outward, a move of one pixel skips no item. A longer move takes at least `item_travel` for each item between the one that it starts on and the one that it ends on.
+- Under fine control, a finger that keeps going one way never gets stuck before the end of the list.
+- In the section zone, the list goes exactly one stop for each whole `section_travel` in the tally, until the stops run out, and otherwise holds still. Leaving the zone clears the tally.
+
+Lookups and steps:
+- `sections_of` gives every section that holds the item, from the major to the innermost. `section_at` gives the section at a path, or none if there isn't one or it's empty. Both give the right name, first item and count.
+- `next_stop` and `previous_stop` land on exactly the first item of a section of their level or an outer one, and pass over no such section that has items. They give none only if there's no such stop or item.
+- If there are marks, `mark_of` gives one for every item: the lowest on the rail that includes it.
+
+The proofs don't cover:
+- Which labels are shown when not all fit, whether any minor label is shown, or how the room is divided.
+- Exactly which item a touch between labels leads to, which is also the item that snapping goes back from.
+- How fast fine control is, apart from that limit from `far` outward.
+- That a call returns, without a panic.
 
 ## What's only tested
 - Which labels are chosen when not all fit, and which minor ones are. That includes that a minor label never costs a major one its place on such a rail, and that a crowd of small minor sections keeps to its share, or to the room of one dot.
