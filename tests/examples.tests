@@ -1,17 +1,9 @@
 import indexrail { FineControl, Rail, Section, Style, TooManyItems, lay_out }
+import ./pictures { picture }
 
 fn rail_of(sections: [Section], length: Int, proportional_percent: Int) -> Rail {
   lay_out(sections, length, Style { proportional_percent, dot_size: 4, gap: 2 })
     else panic("there are items")
-}
-
-fn picture(rail: Rail) -> Text {
-  rail.marks
-    .map(mark => match mark.kind {
-      :label(name) => "{name}@{mark.start}"
-      :dot => "•@{mark.start}"
-    })
-    .join(" ")
 }
 
 fn letters(item_counts: [Size]) -> List<Section> {
@@ -30,8 +22,8 @@ test "the defaults are those that the README lists" {
   }
 }
 
-test "the README's example" {
-  years = [
+fn readme_years() -> List<Section> {
+  [
     Section.group("2025", 14, [Section("Nov", 10, 3), Section("Dec", 10, 40)]),
     Section.group("2026", 14, [
       Section("Jan", 10, 50_000),
@@ -40,7 +32,10 @@ test "the README's example" {
       Section("Apr", 10, 90),
     ]),
   ]
+}
 
+test "the README's example" {
+  years = readme_years()
   rail = lay_out(years, 160) else panic("there are items")
   expect picture(rail) == "2025@0 •@18 Dec@26 2026@40 Jan@58 •@123 Mar@133 •@149"
 
@@ -61,6 +56,18 @@ test "the README's example" {
 
   snapping = try lay_out(years, 160, Style { snap_level: 2 })
   expect snapping.item_at(100) == 43 and rail.item_at(100) > 43
+}
+
+test "the README's list shows only years when it snaps to them" {
+  rail = try lay_out(readme_years(), 160, Style { snap_level: 1 })
+  expect picture(rail) == "2025@0 2026@40"
+  expect [30, 150, 159].map(at => rail.item_at(at)) == [0, 43, 50_151]
+}
+
+test "the README's list keeps all its marks at a snap level that's as deep as it is" {
+  rail = try lay_out(readme_years(), 160, Style { snap_level: each(2, 9) })
+  expect picture(rail) == "2025@0 •@18 Dec@26 2026@40 Jan@58 •@123 Mar@133 •@149"
+  expect [30, 150].map(at => rail.item_at(at)) == [3, 50_062]
 }
 
 test "the blend moves the labels" {

@@ -2,8 +2,10 @@
 import indexrail { Drag, FineControl, Level, Rail, Section, Style, lay_out }
 import sim
 import tasks
+import ../demo/samples
 import ./generated { Case, Depth }
 import ./photos { photo_rail }
+import ./pictures { picture }
 
 // Its marks are A, C, a dot for D to F, and G.
 fn contacts_rail(snap_level: Level? = 1) -> Rail {
@@ -64,6 +66,42 @@ test "a label deeper than the snap level leads to its section, and so do the pix
     == [:label("2026"), :label("Jan"), :label("Feb"), :dot, :label("Undated")]
   expect mark_starts(rail) == [0, 18, 48, 78, 86]
   expect items_at(rail, [47, 48, 57, 77, 78, 85, 86]) == [0, 400, 400, 400, 400, 400, 802]
+}
+
+// It has room to label many of the months.
+fn demo_rail_by_years() -> Rail {
+  lay_out(samples.photos(14, 10), 600, Style { snap_level: 1 }) else panic("there are items")
+}
+
+test "a rail that snaps to years shows no month, and leads to none" {
+  rail = demo_rail_by_years()
+  expect items_at(rail, [59, 60, 240, 241, 460, 491, 598, 599])
+    == [0, 3, 14_603, 20_833, 20_833, 20_833, 85_123, 101_132]
+  expect picture(rail) == "1998@0 2023@60 2024@163 2025@241 2026@492"
+}
+
+test "an item in a hidden month has its year's mark and thumb, and its month's name and stops" {
+  rail = demo_rail_by_years()
+  expect (try rail.sections_of(83_907)).map(section => section.name) == ["2025", "Sep"]
+  expect rail.mark_of(83_907) == 3 and rail.next_stop(83_907) == 83_963
+  expect [83_907, 101_131, 101_132].filter_map(item => rail.position_of(item)) == [241, 492, 599]
+}
+
+fn calendar_rail(snap_level: Level) -> Rail {
+  months = [
+    Section.group("Jan", 10, [Section("1", 8, 20), Section("2", 8, 30)]),
+    Section.group("Feb", 10, [Section("1", 8, 10), Section("2", 8, 40)]),
+  ]
+
+  lay_out([Section.group("2026", 14, months)], 118, Style { snap_level })
+    else panic("there are items")
+}
+
+test "a rail that snaps to months shows no day, and one that snaps to days does" {
+  expect picture(calendar_rail(2)) == "2026@0 Jan@18 Feb@68"
+  expect items_at(calendar_rail(2), [50, 67, 100, 117]) == [0, 0, 50, 99]
+  expect picture(calendar_rail(3)) == "2026@0 Jan@18 1@32 2@48 Feb@68 1@82 2@94"
+  expect items_at(calendar_rail(3), [50, 67, 100, 117]) == [20, 20, 60, 99]
 }
 
 test "the longest rail and list snap" {
@@ -160,6 +198,19 @@ test "the section zone steps from the snapped item, by its own level" {
   var drag = photo_rail(100, 1).start_drag(70, FineControl { section_reach: 120, level: 2 })
   expect drag.item() == 43
   expect items_along(edit drag, [82, 94], 100) == [50_043, 50_050]
+}
+
+test "fine control on a rail that snaps to years goes at the whole year's speed" {
+  var drag = demo_rail_by_years().start_drag(460)
+  expect drag.item() == 20_833
+  expect drag.move_to(468, 240) == 20_834
+  expect drag.move_to(469, 41) == 20_962
+  expect items_along(edit drag, [480, 492], 0) == [20_962, 85_123]
+}
+
+test "the section zone stops at months that the snap level hides" {
+  var drag = demo_rail_by_years().start_drag(460, FineControl { section_reach: 120 })
+  expect drag.move_to(472, 100) == 20_983
 }
 
 test "far from the rail, a finger still stops on every item" {
