@@ -13,7 +13,7 @@ import ./src/outline {
 }
 import ./src/section { count_items, items_before, items_in }
 import ./src/slots { room_for_labels }
-import ./src/snap { has_deeper_label, snap_stops }
+import ./src/snap { snap_stops }
 import ./src/spacing
 import ./src/stops { Stops, is_within }
 import ./src/track { Track }
@@ -58,7 +58,7 @@ pub fn lay_out(sections: [Section], length: Length, style: Style = Style {}) -> 
     rail.length() == length
       and rail.item_count() == items_in(sections)
       and rail.keeps_marks_apart(style.gap)
-      and rail.leads_where_marks_say(style.snap_level)
+      and rail.leads_where_marks_say()
       and are_true_to(rail.marks, sections)
       and identical(rail.sections(), sections)
   }
@@ -69,6 +69,9 @@ pub fn lay_out(sections: [Section], length: Length, style: Style = Style {}) -> 
   }
 
   claim if succeeds and result is some(rail) { rail.snaps_to(style.snap_level) }
+  claim if succeeds and result is some(rail) {
+    every mark in rail.marks { is_within(mark.path.size, style.snap_level) }
+  }
 
   // A rail with no marks would keep all of those rules, so these say what has to be shown.
   claim if succeeds and result is some(rail) and style.dot_size + style.gap <= length {
@@ -92,7 +95,7 @@ pub fn lay_out(sections: [Section], length: Length, style: Style = Style {}) -> 
   Layout { marks, track, .. } = take laid_out
   rail = Rail { marks, track, stops: Stops.new(all_stops, item_count), outline: all_sections }
   prove rail.snaps_to(style.snap_level)
-  proof marks_can_be_snapped_to(rail, style.snap_level)
+  proof marks_are_on_stops(rail, style.snap_level)
   rail
 }
 
@@ -214,45 +217,35 @@ pub spec fn Rail.keeps_marks_apart(self, gap: Int) -> Bool {
   }
 }
 
-// All of a label leads to its first item, and all of a dot leads into its run. A dot that's deeper
-// than the snap level only does before snapping.
-pub spec fn Rail.leads_where_marks_say(self, snap_level: Level?) -> Bool {
+// All of a label leads to its first item, and all of a dot leads into its run.
+pub spec fn Rail.leads_where_marks_say(self) -> Bool {
   every mark in @marks {
     every position in mark.start..mark.start + mark.size {
       match mark.kind {
         :label(_) => @item_at(position) == mark.first_item
-        :dot => is_in_run(@unsnapped_item_at(position), mark)
-          and (is_in_run(@item_at(position), mark) or not is_within(mark.path.size, snap_level))
+        :dot => mark.first_item <= @item_at(position) < mark.first_item + mark.item_count
       }
     }
   }
-}
-
-spec fn is_in_run(item: Int, dot: Mark) -> Bool {
-  dot.first_item <= item < dot.first_item + dot.item_count
 }
 
 pub spec fn Rail.unsnapped_item_at(self, position: Int) -> Int {
   @track.unsnapped_item_at(position)
 }
 
-// With a level, a touch short of the last pixel goes back to the nearest item that it can snap to.
+// With a level, a touch short of the last pixel goes back to the nearest of its stops.
 // No other touch is changed.
 pub spec fn Rail.snaps_to(self, snap_level: Level?) -> Bool {
   every position: Int {
     (item, unsnapped) = (@item_at(position), @unsnapped_item_at(position))
     if snap_level is some(level) and 0 <= position < @length() - 1 {
       item <= unsnapped
-        and @can_snap_to(item, level)
-        and every other in item + 1..=unsnapped { not @can_snap_to(other, level) }
+        and @is_stop(item, level)
+        and every other in item + 1..=unsnapped { not @is_stop(other, level) }
     } else {
       item == unsnapped
     }
   }
-}
-
-pub spec fn Rail.can_snap_to(self, item: Int, level: Level) -> Bool {
-  @is_stop(item, level) or has_deeper_label(@marks, item, level)
 }
 
 pub spec fn Rail.has_label_at(self, position: Int) -> Bool {
@@ -261,13 +254,10 @@ pub spec fn Rail.has_label_at(self, position: Int) -> Bool {
   }
 }
 
-// A touch can snap to the first item of any label, and of a dot that's no deeper than the level.
-proof fn marks_can_be_snapped_to(rail: Rail, snap_level: Level?) {
+proof fn marks_are_on_stops(rail: Rail, level: Level?) {
   require are_true_to(rail.marks, rail.sections())
   claim every mark in rail.marks {
-    if snap_level is some(level) and (mark.kind is :label(_) or mark.path.size <= level) {
-      rail.can_snap_to(mark.first_item, level)
-    }
+    if is_within(mark.path.size, level) { rail.is_stop(mark.first_item, level) }
   }
 }
 
@@ -294,9 +284,9 @@ pub proof fn scrolling_forward_never_raises_the_thumb(rail: Rail, earlier: Int, 
 
 // `lay_out` claims what these two require of the rail, for its style's snap level.
 pub proof fn a_snapped_touch_begins_a_section(rail: Rail, level: Level, position: Int) {
-  require rail.snaps_to(level) and are_true_to(rail.marks, rail.sections())
+  require rail.snaps_to(level)
   require 0 <= position < rail.length() - 1
-  claim rail.is_stop(rail.item_at(position), none)
+  claim rail.is_stop(rail.item_at(position), level)
 }
 
 pub proof fn snapping_stays_in_the_section(

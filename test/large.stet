@@ -82,7 +82,10 @@ fn check_snapping(sections: [Section], length: Length, snap_level: Level) {
   for touch in 0..touches {
     position = (length - 1) * touch / touches
     item = rail.item_at(position)
-    if item > 0 and rail.next_stop(item - 1) != item { panic("a touch begins no section") }
+    if item > 0 and rail.next_stop(item - 1, snap_level) != item {
+      panic("a touch begins no section of its level")
+    }
+
     if drag.move_to(position, 0) != item { panic("a drag doesn't snap as a touch does") }
 
     thumb = rail.position_of(item) else panic("an item has no thumb")

@@ -118,42 +118,59 @@ fn snapping_rail(case: Case, snap_level: Level) -> Rail? {
   lay_out(case.sections(), case.length, Style { ..case.style(), snap_level })
 }
 
-test "a touch goes back to the stop that a scan finds, or to a label that's nearer" (
-  case: Case,
-  level: Depth,
-) {
-  plain = case.rail() else return
+// The same list, except that its sections at the level hold their items directly.
+fn cut_at(level: Int, sections: [Section]) -> List<Section> {
+  sections.map(section => if level == 1 or section.children.is_empty() {
+    Section(section.name, section.label_size, section.item_count)
+  } else {
+    Section.group(section.name, section.label_size, cut_at(level - 1, section.children))
+  })
+}
+
+// The rail of that list, with no snap level.
+fn cut_rail(case: Case, level: Level) -> Rail? {
+  lay_out(cut_at(level, case.sections()), case.length, case.style())
+}
+
+test "a touch goes back to the stop that a scan finds" (case: Case, level: Depth) {
+  cut = cut_rail(case, level) else return
   rail = try snapping_rail(case, level)
   stops = case.stops(level)
   for position in -1..=case.length {
-    item = plain.item_at(position)
+    item = cut.item_at(position)
     stop = try stops.last_where(each => each <= item)
-    label = plain.marks.last_where(mark => mark.kind is :label(_) and mark.start <= position)
-    is_snapped = 0 <= position < case.length - 1
-    expect rail.item_at(position)
-      == if is_snapped { max(stop, label?.first_item else 0) } else { item }
+    expect rail.item_at(position) == if 0 <= position < case.length - 1 { stop } else { item }
   }
 }
 
-test "a snapped touch begins a section, stays in its own, and never goes backward" (
+test "a snapped touch begins a section of its level, stays in its own, and never goes backward" (
   case: Case,
   level: Depth,
 ) {
   plain = case.rail() else return
   rail = try snapping_rail(case, level)
-  sections = case.sections_with_items()
+  sections = case.sections_with_items().filter(section => section.path.size <= level)
   for position in 0..case.length - 1 {
     item = rail.item_at(position)
     expect item <= rail.item_at(position + 1)
     expect sections.any(section => section.first_item == item)
-    for section in sections.filter(section => section.path.size <= level) {
+    for section in sections {
       (first, end) = (section.first_item, section.first_item + section.item_count)
       expect (first <= item < end) == (first <= plain.item_at(position) < end)
     }
   }
+}
 
-  for mark in rail.marks.filter(mark => mark.kind is :label(_)) {
-    for position in mark.start..mark.end() { expect rail.item_at(position) == mark.first_item }
+test "with a snap level, a label leads to its first item, and a dot into its own run" (
+  case: Case,
+  level: Depth,
+) {
+  rail = snapping_rail(case, level) else return
+  for mark in rail.marks {
+    reach = if mark.kind is :dot { mark.item_count } else { 1 }
+    for position in mark.start..mark.end() {
+      expect mark.first_item <= rail.item_at(position) < mark.first_item + reach
+    }
   }
 }
 
@@ -165,13 +182,22 @@ test "a thumb is at the first touch that gets nearest to its item" (case: Case, 
   }
 }
 
-test "snapping changes no mark, lookup or step" (case: Case, level: Depth, step_level: Depth?) {
+test "a snap level hides the marks that are deeper, and changes no other" (
+  case: Case,
+  level: Depth,
+) {
   plain = case.rail() else return
   rail = try snapping_rail(case, level)
-  expect rail.marks == plain.marks
+  cut = try cut_rail(case, level)
+  expect rail.marks == plain.marks.filter(mark => mark.path.size <= level)
+  for item in case.edge_items() { expect rail.mark_of(item) == cut.mark_of(item) }
+}
+
+test "snapping changes no lookup or step" (case: Case, level: Depth, step_level: Depth?) {
+  plain = case.rail() else return
+  rail = try snapping_rail(case, level)
   for item in case.edge_items() {
     expect rail.sections_of(item) == plain.sections_of(item)
-    expect rail.mark_of(item) == plain.mark_of(item)
     expect rail.next_stop(item, step_level) == plain.next_stop(item, step_level)
     expect rail.previous_stop(item, step_level) == plain.previous_stop(item, step_level)
   }
@@ -242,20 +268,37 @@ test "near the rail, a drag goes where a snapped touch does, unless that's again
   }
 }
 
-test "off the rail, snapping changes no speed or step" (
+test "off the rail, a drag has the speeds of a list that ends at the snap level" (
   case: Case,
   level: Depth,
   moves: List<(i8, Distance)>,
 ) {
-  plain_rail = case.rail() else return
+  other_rail = cut_rail(case, level) else return
   rail = try snapping_rail(case, level)
 
   // At either end, both drags start on the same item.
-  control = FineControl { section_reach: 120 }
   var position = each(0, Int(case.length))
-  var plain = plain_rail.start_drag(position, control), drag = rail.start_drag(position, control)
+  var other = other_rail.start_drag(position), drag = rail.start_drag(position)
   for (travel, distance) in moves.filter(move => move.1.abs() > 40) {
     position += travel
-    expect drag.move_to(position, distance) == plain.move_to(position, distance)
+    expect drag.move_to(position, distance) == other.move_to(position, distance)
+  }
+}
+
+test "snapping changes no step in the section zone" (
+  case: Case,
+  level: Depth,
+  step_level: Depth?,
+  travels: List<i8>,
+) {
+  plain_rail = case.rail() else return
+  rail = try snapping_rail(case, level)
+
+  control = FineControl { section_reach: 120, level: step_level }
+  var position = each(0, Int(case.length))
+  var plain = plain_rail.start_drag(position, control), drag = rail.start_drag(position, control)
+  for travel in travels {
+    position += travel
+    expect drag.move_to(position, 100) == plain.move_to(position, 100)
   }
 }
