@@ -1,11 +1,11 @@
 # Notes
 
 ## Open questions
-- What should snapping do where labels deeper than the snap level are shown, such as months on a rail that snaps to years? Going to the nearest stop of the level would take a touch on Dec's label to the start of its year, against rule 2. Sparing just the label would send the list backward below it, against rule 1. Both rules are kept: a shown label's first item counts as a stop for snapping, so a touch on or below Dec's label leads to Dec, until the next label or year. Snapping to whole years there would take hiding those labels, or an exception to rule 2.
+None.
 
 ## Rules that always hold
 1. Moving down the rail never moves backward in the list, however far from the rail the finger is. That includes the section zone, and the way in or out of it.
-2. Touching any part of a label lands on exactly the first item of its section.
+2. Touching any part of a label lands on exactly the first item of its section, and any part of a dot leads into its own run, with any snap level.
 3. Labels and dots never overlap, and never hang off the rail.
 4. A minor label is shown only when its parent's label is shown too.
 5. A minor label never costs a major label its place.
@@ -16,7 +16,7 @@
 10. A step lands on exactly the first item of a section, and passes over no section of its level that has items, labeled or not.
 11. Every section that's named for an item holds that item.
 12. No touch, lookup or step goes through all the sections, and nor does a move of any length in the section zone. A move under fine control may visit each mark that it crosses.
-13. With a snap level, a touch on the rail, short of its last pixel, lands on the first item of a section.
+13. With a snap level, a touch on the rail, short of its last pixel, lands on the first item of a section of that level or an outer one.
 14. Snapping never takes a touch out of the section of the snap level that it's in without snapping.
 
 ## Other rules
@@ -27,12 +27,11 @@
 - When not all major labels fit, the first and last are tried first. Then, at any level, the longest omitted run is split by a label, preferring large and central sections, until no more fit.
 - A minor section is large if its own share is enough for its label, and exactly enough counts. A small one gets no label while its run has a large one with a greater share.
 - A minor label has to fit, with the marks already there, in the share of each run that was split to reach it. A crowd of small sections gets one share, and its labels and dots divide that.
-- A run of omitted siblings has one dot. It goes without only if the rail, or the room below its parent's label, is too short for a dot.
+- A run of omitted siblings has one dot. It goes without only if it's deeper than the snap level, or if the rail, or the room below its parent's label, is too short for a dot.
 - The list holds still while a finger crosses a label. With no snap level, it scrolls evenly through the section in the space below it.
 - The last scrolling stretch is the pixels below the last mark if that's a label, all of its room if it's a dot, and the whole rail if there's no mark. If it has more items than pixels, it scrolls evenly from its first item to its last: counting both from 0, pixel k leads to item k × (items − 1) ÷ (pixels − 1), rounded down. If it's one pixel, that leads to the last item.
-- With a snap level, a touch goes back from the item that those rules give it to the nearest stop of that level or first item of a labeled section. The last pixel and touches off either end aren't snapped.
-- A dot that's deeper than the snap level may lead to an item before its run.
-- A drag snaps when it starts and while it's near the rail. Farther out, it goes on from the item that's showing, with the speeds and steps of a rail that doesn't snap.
+- With a snap level, those rules apply as if its sections held their items directly, and a touch goes back from the item that they give it to the nearest stop of that level. The last pixel and touches off either end aren't snapped.
+- A drag snaps when it starts and while it's near the rail. Farther out, it goes on from the item that's showing, with the speeds of a list that ends at the snap level, and the steps of the whole list.
 - Position 0 leads to the first item, even on a rail of one pixel.
 - A parent's label and its first child's lead to the same item, whose thumb is at the parent's.
 - Moving only sideways never moves the list.

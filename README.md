@@ -68,7 +68,7 @@ Positions and sizes are whole numbers, from 0 at the top of the rail. Use any un
 | `rail.position_of(item)` | Where to draw the thumb, from 0 to `length - 1`. That's the first of those positions that leads to the item, or else to the nearest item before it. It's none if there's no such item. |
 | `rail.sections_of(item)` | The sections that hold an item, from the major to the innermost. Each is a `SectionInfo`, with its `name`, `path`, `first_item` and `item_count`. |
 | `rail.section_at(path)` | That one section, or none if the path is empty, or leads to no section or to an empty one. |
-| `rail.mark_of(item)` | The index in `marks` of the mark to highlight, which is the innermost label or dot that includes the item. It's none if there are no marks. |
+| `rail.mark_of(item)` | The index in `marks` of the mark to highlight, which is the innermost label or dot that's shown and includes the item. It's none if there are no marks. |
 | `rail.next_stop(item, level)` | The nearest stop after an item, or none. |
 | `rail.previous_stop(item, level)` | The nearest stop before an item, or none. From the middle of a section, that's its beginning. |
 | `rail.start_drag(position, control)` | A `Drag` to keep until the finger lifts or the rail is laid out again. |
@@ -83,7 +83,7 @@ Asking about an item that doesn't exist gives none. Sections are named and stopp
 | `Style.proportional_percent` | 50 | At 0, sibling sections get equal room. At 100, room follows their item counts. |
 | `Style.dot_size` | 4 | The size of a dot. |
 | `Style.gap` | 4 | The least clear space below each mark, including the last. |
-| `Style.snap_level` | none | The level whose stops a touch snaps to. By default it doesn't snap. |
+| `Style.snap_level` | none | The level whose stops a touch snaps to, and the deepest that has marks. By default it doesn't snap. |
 | `FineControl.near` | 40 | Up to this distance, a finger counts as on the rail. |
 | `FineControl.far` | 240 | From this distance on, control is at its finest. It has to be more than `near`. |
 | `FineControl.item_travel` | 8 | At the finest, the least that a finger travels for each item. |
@@ -91,7 +91,7 @@ Asking about an item that doesn't exist gives none. Sections are named and stopp
 | `FineControl.section_travel` | 12 | In the zone, how far a finger travels for each step. |
 | `FineControl.level` | none | The level of those steps. |
 
-With a snap level, a touch goes back to the nearest stop of that level at or before the item that it would otherwise lead to, whether or not that section has a label. But it never goes back past a label. So if you snap to years and the rail has room to label Dec, a touch on or below that label leads to Dec. The last pixel and touches off either end don't snap. A drag snaps when it starts and while it's near the rail, and farther out it goes on from the item that's showing, so it can still stop on any item. Thumbs go by where the snapped touches lead. Marks, lookups and steps don't change.
+With a snap level, a touch goes back to the nearest stop of that level at or before the item that it would otherwise lead to, whether or not that section has a label. The last pixel and touches off either end don't snap. No label or dot deeper than the level is shown, so a rail that snaps to years shows no months, and the other marks stay where they are. Touches, thumbs and the speeds of fine control are those of a list whose sections at that level hold their items directly. A drag snaps when it starts and while it's near the rail, and farther out it goes on from the item that's showing, so it can still stop on any item. Lookups, steps and the section zone still see every level.
 
 A move that ends in the zone adds its travel to a tally. Each whole `section_travel` comes off it and takes one step, to the next stop going down or the previous going up. The list holds still between steps, and for a step with no stop to go to. A move that ends outside the zone clears the tally.
 
@@ -103,14 +103,15 @@ These hold for every rail that `lay_out` returns, with or without a snap level.
 Marks:
 - Labels and dots never overlap, keep their gaps and stay on the rail.
 - A minor label or dot is shown only when its parent's label is.
+- No label or dot is deeper than the snap level.
 - If the rail has room for one dot and its gap, every item belongs to a major label or dot.
 - If the rail has room for the label and gap of every major section that has items, all those labels are shown.
 
 Touches and thumbs:
 - Moving down the rail never moves backward in the list, and every touch lands on an item that exists.
-- Touching any part of a label lands on exactly the first item of its section.
+- Touching any part of a label lands on exactly the first item of its section, and any part of a dot leads into its own run.
 - Touching the last pixel leads to the last item, unless a label covers it or it's the only pixel.
-- With a snap level, a touch goes back to the nearest item that begins either a labeled section, or any section of that level or an outer one. So it always lands on a section's first item, and never leaves its section of that level. The last pixel and touches off either end don't snap.
+- With a snap level, a touch goes back to the nearest item that begins a section of that level or an outer one. So it always lands on the first item of such a section, and snapping never takes it out of one. The last pixel and touches off either end don't snap.
 - Every item's thumb is on the rail, at the first position that leads to that item. If none does, it shares the thumb of the nearest earlier item that a position leads to. A later item's thumb is never higher.
 
 Drags:
@@ -136,7 +137,7 @@ The proofs don't cover:
 - That the room follows the blend, that each omitted run has one dot of `dot_size` in its middle, and that the list scrolls evenly through a section, including the last one. These and the choice of labels are compared with a plain model, on generated lists of three levels and on the shortest rails.
 - How fast a drag is at each distance, that it's slower off the rail than on it at every level of nesting, and that it gets slower farther out, with the default control and with others.
 - That the lowest mark that includes an item is the innermost, and that outside the section zone a drag is the same as one with no zone.
-- That the item that a touch has before snapping is the one that it leads to with no snap level, and that a snap level changes no mark, and no speed off the rail.
+- That a snap level changes no mark of that level or an outer one, and that a touch stays in the section of that level that it's in with no snap level. Also that the item that a touch has before snapping, and the speeds off the rail, are those of a list that ends at that level.
 - That touches, lookups, steps and moves in the zone don't go through all the sections. With a million, a frame's lookups, steps and moves take about 10 microseconds, and a snapped touch and its thumb take under 0.2 ms, though no test fails if they're slower. Each section that's named has its own path, so naming a thousand levels takes 0.3 ms, and that grows with the square of the depth. Starting a drag takes time for each mark, and a move under fine control does for each mark that it crosses.
 - The defaults, and the example above.
 - That no call panics or runs forever. The largest tests have a million sections, a thousand levels that are all shown, and half a million levels that mostly aren't. Each is laid out in under a second, though no test fails if it's slower. Layout recurses for each level that it shows, so tens of thousands of levels could overflow the stack. They also take seconds, and so do dots that are thousands of times the size of the labels.

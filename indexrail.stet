@@ -13,7 +13,6 @@ import ./src/outline {
 }
 import ./src/section { count_items, items_before, items_in }
 import ./src/slots { room_for_labels }
-import ./src/snap { snap_stops }
 import ./src/spacing
 import ./src/stops { Stops, is_within }
 import ./src/track { Track }
@@ -88,9 +87,7 @@ pub fn lay_out(sections: [Section], length: Length, style: Style = Style {}) -> 
   all_sections = Outline.new(sections)
   all_stops = all_sections.stops()
   proof first_item_begins_major(sections)
-  laid_out.track.snap_to(
-    style.snap_level.map(level => snap_stops(all_stops, level, laid_out.marks, item_count))
-  )
+  laid_out.track.snap_to(style.snap_level.map(level => Stops.down_to(level, all_stops, item_count)))
 
   Layout { marks, track, .. } = take laid_out
   rail = Rail { marks, track, stops: Stops.new(all_stops, item_count), outline: all_sections }
@@ -107,7 +104,7 @@ fn Rail.has_item(self, item: Int) -> Bool { 0 <= item < @item_count() }
 
 // Returns the item that a touch leads to. Above the rail that's the first item, and from its length
 // on it's the last. So is the last pixel's, unless a label covers it or it's the only pixel.
-// With a snap level, any other touch goes back to the nearest stop of that level, or label.
+// With a snap level, any other touch goes back to the nearest stop of that level.
 pub fn Rail.item_at(self, position: Int) -> Int {
   claim 0 <= result < @item_count()
   claim if position <= 0 { result == 0 }

@@ -2,6 +2,7 @@
 import ./outline { has_items_at }
 import ./section { Section, children_at, items_before, items_in, section_at }
 import ./slots { Plan, Style, covers, plan_group, room_for_labels }
+import ./stops { is_within }
 import ./track { Band, Track }
 import ./units { Extent, Length }
 
@@ -56,6 +57,7 @@ fn Layout.add_group(edit self, siblings: [Section], parent: [Size], plan: Plan) 
   proved require are_true_to(@marks, @sections) and (parent.is_empty() or has_label(@marks, parent))
   proved require identical(siblings, children_at(@sections, parent))
   proved require @track.item_count == items_before(@sections, parent)
+  proved require is_within(parent.size + 1, @style.snap_level)
   claim are_true_to(@marks, @sections)
   claim @is_aligned() and @has_grown(old self, plan.lengths.sum(), items_in(siblings))
   claim stand_for(@marks, parent.size + 1, old @track.item_count, @track.item_count)
@@ -99,8 +101,11 @@ fn Layout.add_section(edit self, section: Section, path: [Size], length: Extent)
     item_count: section.item_count,
   })
 
+  // A touch on a mark that's deeper than the snap level would snap away from it, so none is shown.
+  is_at_snap_level = path.size == @style.snap_level
   label_room = section.label_size + @style.gap
-  if plan_group(section.children, length - label_room, @style, :minor) is some(plan) {
+  if not is_at_snap_level
+      and plan_group(section.children, length - label_room, @style, :minor) is some(plan) {
     @track.push(label_room, section.label_size, 0)
     @add_group(section.children, path, plan)
   } else {
@@ -140,6 +145,7 @@ spec fn lies_in(mark: Mark, band: Band, style: Style) -> Bool {
     and mark.end() + style.gap <= band.end()
     and mark.first_item == band.first_item
     and mark.item_count >= band.item_count
+    and is_within(mark.path.size, style.snap_level)
     and match mark.kind {
       :label(_) => mark.start == band.start and mark.size == band.hold
       :dot => band.hold == 0 and mark.item_count == band.item_count and mark.item_count > 0
@@ -164,6 +170,7 @@ spec fn Layout.extends(self, before: Layout) -> Bool {
 spec fn Layout.is_ready_for(self, path: [Size]) -> Bool {
   are_true_to(@marks, @sections)
     and shows_parent(@marks, path)
+    and is_within(path.size, @style.snap_level)
     and @track.item_count == items_before(@sections, path)
 }
 

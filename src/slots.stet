@@ -13,7 +13,7 @@ pub data Style {
   dot_size: Extent = 4,
   // The least clear space below each label or dot.
   gap: Length = 4,
-  // With a level, a touch goes back to the nearest of its stops, though never past a label.
+  // With a level, a touch goes back to the nearest of its stops, and no deeper mark is shown.
   snap_level: Level? = none,
 }
 

@@ -60,6 +60,14 @@ pub fn Stops.new(take stops: List<Stop>, item_count: Size) -> Stops {
   Stops { stored, item_count, all: proof_only(stops) }
 }
 
+// Leaves out the stops that are deeper than the level.
+pub fn Stops.down_to(level: Level, stops: [Stop], item_count: Size) -> Stops {
+  proved require every stop in stops { stop.item < item_count }
+  claim every item: Int { result.has(item, none) == has_stop(stops, item, level) }
+
+  Stops.new(stops.filter(stop => stop.level <= level), item_count)
+}
+
 // Returns a list for each level, of the stops that no outer level has.
 fn items_by_level(stops: [Stop]) -> List<List<Size>> {
   claim every stop in stops { stop.level <= result.size }

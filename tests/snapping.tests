@@ -57,15 +57,13 @@ test "a rail with no marks snaps too" {
   expect items_at(rail, [0, 1, 2, 3, 4]) == [0, 43, 43, 43, 50_144]
 }
 
-test "a label deeper than the snap level leads to its section, and so do the pixels below it" {
+test "all the room of the hidden months leads to their year" {
   months = [("Jan", 400), ("Feb", 400), ("Mar", 1), ("Apr", 1)]
   year = Section.group("2026", 14, months.map(((name, count)) => Section(name, 10, count)))
   style = Style { proportional_percent: 100, snap_level: 1 }
   rail = try lay_out([year, Section("Undated", 14, 5)], 104, style)
-  expect rail.marks.map(mark => mark.kind)
-    == [:label("2026"), :label("Jan"), :label("Feb"), :dot, :label("Undated")]
-  expect mark_starts(rail) == [0, 18, 48, 78, 86]
-  expect items_at(rail, [47, 48, 57, 77, 78, 85, 86]) == [0, 400, 400, 400, 400, 400, 802]
+  expect picture(rail) == "2026@0 Undated@86"
+  expect items_at(rail, [47, 48, 57, 77, 78, 85, 86]) == [0, 0, 0, 0, 0, 0, 802]
 }
 
 // It has room to label many of the months.
