@@ -1,5 +1,5 @@
 // Keeping the rail of a fixed list in a constant. If one can't be kept, this file doesn't build.
-import indexrail { Level, Rail, Section, Style, lay_out }
+import indexrail { FineControl, Level, Rail, Section, Style, lay_out }
 
 fn majors(count: Size) -> List<Section> { List.filled(count, Section("major", 10, 5)) }
 
@@ -13,4 +13,45 @@ const longest_rails = [rail_of(majors(20_000), none), rail_of(majors(20_000), 1)
 test "the rail of thousands of sections can be a constant, with or without a snap level" {
   for rail in long_rails { expect rail.item_at(300) == 11_710 }
   for rail in longest_rails { expect rail.item_at(300) == 43_750 }
+}
+
+// Each of these lists has 20,000 sections that hold items directly, which is the README's limit.
+type Shape = flat | nested | wrapped | with_empties | stairs
+
+fn Shape.sections(self) -> List<Section> {
+  match self {
+    :flat => majors(20_000)
+    :nested => List.filled(100, Section.group("group", 14, majors(200)))
+    :wrapped => List.filled(20_000, Section.group("group", 14, majors(1)))
+    :with_empties => List.filled_by(40_000, at => Section("major", 10, at % 2))
+    :stairs => {
+      var stairs = majors(20)
+      for _ in 1..1000 { stairs = majors(20) + [Section.group("group", 14, stairs)] }
+      stairs
+    }
+  }
+}
+
+const snap_levels: List<Level?> = [none, 1, 2]
+
+const rails_at_limit = Shape.all.map(shape => {
+  sections = shape.sections()
+  snap_levels.map(snap_level => rail_of(sections, snap_level))
+})
+
+test "at the limit, a constant of any shape answers as a rail that's laid out at run time does" {
+  (shape, snap) = (each(Shape.all), each(0..snap_levels.size))
+  fixed = rails_at_limit[Int(shape)][snap]
+  rail = rail_of(shape.sections(), snap_levels[snap])
+  expect fixed.marks == rail.marks
+
+  control = FineControl { section_reach: 120 }
+  var fixed_drag = fixed.start_drag(0, control), drag = rail.start_drag(0, control)
+  for position in 0..600 by 20 {
+    item = rail.item_at(position)
+    expect fixed.item_at(position) == item and fixed.position_of(item) == rail.position_of(item)
+    expect fixed.next_stop(item) == rail.next_stop(item)
+    expect fixed.sections_of(item) == rail.sections_of(item)
+    expect fixed_drag.move_to(position, 100) == drag.move_to(position, 100)
+  }
 }
