@@ -15,9 +15,10 @@ None.
 9. Every item's thumb is on the rail, from 0 to its length less one.
 10. A step lands on exactly the first item of a section, and passes over no section of its level that has items, labeled or not.
 11. Every section that's named for an item holds that item.
-12. No touch, lookup or step goes through all the sections, and nor does a move of any length in the section zone. A move under fine control may visit each mark that it crosses.
+12. No touch, lookup or step goes through all the sections, and nor does a move of any length in the section zone. A move under fine control may visit each mark that it crosses, and starting a drag may copy the marks' room, and the stops of a list that's short enough to be a constant.
 13. With a snap level, a touch on the rail, short of its last pixel, lands on the first item of a section of that level or an outer one.
 14. Snapping never takes a touch out of the section of the snap level that it's in without snapping.
+15. A rail can be a `const` up to the limit in README.md, with or without a snap level. That limit is at least 20,000 sections.
 
 ## Other rules
 - A section holds either items or other sections. Top-level labels are major, and all the others are minor.
@@ -41,4 +42,3 @@ None.
 - A section reach that's at most `near` is allowed, and makes no zone.
 - All of a move's travel counts at the distance where it ends. Changing sides within the zone keeps the tally.
 - After a step, fine control starts from the middle of that item. A step with no stop to go to changes nothing, not even how far fine control has got through an item.
-- A rail can be a `const` only up to about 4,000 sections. Beyond that it shares its stops with its drags, so that a touch doesn't copy them, and a constant can't hold what's shared.

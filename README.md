@@ -95,7 +95,16 @@ With a snap level, a touch goes back to the nearest stop of that level at or bef
 
 A move that ends in the zone adds its travel to a tally. Each whole `section_travel` comes off it and takes one step, to the next stop going down or the previous going up. The list holds still between steps, and for a step with no stop to go to. A move that ends outside the zone clears the tally.
 
+## Limits
 Lengths and sizes go up to 2^31 - 1. A label, a dot, a travel and a level are each at least 1. Passing a number outside its range panics. A total of more than 2^56 items fails with `TooManyItems`.
+
+A rail can be a `const` if at most 20,000 of its sections hold items directly, with or without a snap level. Groups and empty sections don't count. From 20,001 on, the build is refused with this error, and it may be for a list that's more than 20,000 levels deep:
+
+```
+error: const-owns: A constant can't hold a Frozen, because that has a count that changes. Any code can already read a constant, so store the value without the `Frozen`.
+```
+
+That `Frozen` is inside the rail, where it saves a huge list from being copied for each drag, so you can't remove it. Instead, call `lay_out` when the program runs, and keep the rail in a variable or a field. The sections can still be a constant.
 
 ## What's proved
 These hold for every rail that `lay_out` returns, with or without a snap level.
@@ -138,8 +147,8 @@ The proofs don't cover:
 - How fast a drag is at each distance, that it's slower off the rail than on it at every level of nesting, and that it gets slower farther out, with the default control and with others.
 - That the lowest mark that includes an item is the innermost, and that outside the section zone a drag is the same as one with no zone.
 - That a snap level changes no mark of that level or an outer one, and that a touch stays in the section of that level that it's in with no snap level. Also that the item that a touch has before snapping, and the speeds off the rail, are those of a list that ends at that level.
-- That touches, lookups, steps and moves in the zone don't go through all the sections. With a million, a frame's lookups, steps and moves take about 10 microseconds, and a snapped touch and its thumb take under 0.2 ms, though no test fails if they're slower. Each section that's named has its own path, so naming a thousand levels takes 0.3 ms, and that grows with the square of the depth. Starting a drag takes time for each mark, and a move under fine control does for each mark that it crosses.
-- The defaults, and the example above.
+- That touches, lookups, steps and moves in the zone don't go through all the sections. With a million, a frame's lookups, steps and moves take about 10 microseconds, and a snapped touch and its thumb take under 0.2 ms, though no test fails if they're slower. Each section that's named has its own path, so naming a thousand levels takes 0.3 ms, and that grows with the square of the depth. Starting a drag takes time for each mark, and a move under fine control does for each mark that it crosses. On a list that's short enough to be a constant, starting one also copies the stops, which takes a few microseconds for 20,000 majors.
+- The defaults, the example above, and the limit for a constant.
 - That no call panics or runs forever. The largest tests have a million sections, a thousand levels that are all shown, and half a million levels that mostly aren't. Each is laid out in under a second, though no test fails if it's slower. Layout recurses for each level that it shows, so tens of thousands of levels could overflow the stack. They also take seconds, and so do dots that are thousands of times the size of the labels.
 
 ## What's checked at run time

@@ -21,8 +21,9 @@ type Layer { items: List<Size>, outer: Size }
 // constant can't hold a Frozen, and a program may keep the rail of a fixed list in one.
 type Stored = copied(List<Layer>) | shared(Frozen<List<Layer>>)
 
-// Copying this many stops and levels is quick enough to do for every touch.
-const most_copied = 4096
+// Copying this many stops, and as many levels, is quick enough to do whenever a drag starts. Each
+// section that holds items directly has one stop, so this is README.md's limit for a constant.
+const most_copied = 20_000
 
 fn Stops.layers(self) -> [Layer] {
   match @stored {
@@ -51,7 +52,7 @@ pub fn Stops.new(take stops: List<Stop>, item_count: Size) -> Stops {
     layers.push(next_layer(layers, items, proof_only(stops)))
   }
 
-  stored: Stored = if stops.size + layers.size <= most_copied {
+  stored: Stored = if stops.size <= most_copied and layers.size <= most_copied {
     :copied(layers)
   } else {
     :shared(Frozen.of(layers))

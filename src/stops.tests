@@ -59,8 +59,15 @@ test "a thousand levels take few layers to count, and few copies of each stop" {
 }
 
 test "a long list's stops are shared, and give the same steps" {
-  count = each(most_copied - 2, most_copied - 1)
+  count = each(20_000, 20_001)
   stops = stops_of(List.filled_by(count, at => 1 + at % 2))
-  expect (stops.stored is :shared(_)) == (count + 2 > most_copied)
+  expect (stops.stored is :shared(_)) == (count > 20_000)
   expect stops.step(0, 1000, none) == 2000 and stops.step(0, 1000, 1) == 4000
+}
+
+test "so are a deep list's, however few they are" {
+  depth = each(20_000, 20_001)
+  stops = stops_of([1, depth])
+  expect (stops.stored is :shared(_)) == (depth > 20_000)
+  expect stops.step(0, 1, none) == 2 and stops.step(0, 1, 1) is none
 }
