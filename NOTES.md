@@ -19,6 +19,7 @@ None.
 13. With a snap level, a touch on the rail, short of its last pixel, lands on the first item of a section of that level or an outer one.
 14. Snapping never takes a touch out of the section of the snap level that it's in without snapping.
 15. A rail can be a `const` up to the limit in README.md, with or without a snap level. That limit is at least 20,000 sections.
+16. The depth that README.md calls safe is safe both in a web page and outside one, and is at least 1,000 levels.
 
 ## Other rules
 - A section holds either items or other sections. Top-level labels are major, and all the others are minor.

@@ -98,6 +98,8 @@ A move that ends in the zone adds its travel to a tally. Each whole `section_tra
 ## Limits
 Lengths and sizes go up to 2^31 - 1. A label, a dot, a travel and a level are each at least 1. Passing a number outside its range panics. A total of more than 2^56 items fails with `TooManyItems`.
 
+A depth of 1,000 levels is safe, even if they're all shown, both in a web page and outside one. Layout recurses for each level that it shows, so more could overflow the stack.
+
 A rail can be a `const` if at most 20,000 of its sections hold items directly, with or without a snap level. Groups and empty sections don't count. From 20,001 on, the build is refused with this error, and it may be for a list that's more than 20,000 levels deep:
 
 ```
@@ -149,7 +151,8 @@ The proofs don't cover:
 - That a snap level changes no mark of that level or an outer one, and that a touch stays in the section of that level that it's in with no snap level. Also that the item that a touch has before snapping, and the speeds off the rail, are those of a list that ends at that level.
 - That touches, lookups, steps and moves in the zone don't go through all the sections. With a million, a frame's lookups, steps and moves take about 10 microseconds, and a snapped touch and its thumb take under 0.2 ms, though no test fails if they're slower. Each section that's named has its own path, so naming a thousand levels takes 0.3 ms, and that grows with the square of the depth. Starting a drag takes time for each mark, and a move under fine control does for each mark that it crosses. On a list that's short enough to be a constant, starting one also copies the stops, which takes a few microseconds for 20,000 majors.
 - The defaults, the example above, and the limit for a constant.
-- That no call panics or runs forever. The largest tests have a million sections, a thousand levels that are all shown, and half a million levels that mostly aren't. Each is laid out in under a second, though no test fails if it's slower. Layout recurses for each level that it shows, so tens of thousands of levels could overflow the stack. They also take seconds, and so do dots that are thousands of times the size of the labels.
+- That no call panics or runs forever. The largest tests have a million sections, a thousand levels that are all shown, and half a million levels that mostly aren't. Each is laid out in under a second, though no test fails if it's slower. Dots that are thousands of times the size of the labels can take seconds.
+- That 1,000 levels fit on the stack. That's tested natively and as JavaScript in Node, and not in a real browser.
 
 ## What's checked at run time
 The ranges of the numbers that you pass, and any index or arithmetic that the compiler hasn't proved safe. A failed check panics.
