@@ -95,6 +95,11 @@ With a snap level, a touch goes back to the nearest stop of that level at or bef
 
 A move that ends in the zone adds its travel to a tally. Each whole `section_travel` comes off it and takes one step, to the next stop going down or the previous going up. The list holds still between steps, and for a step with no stop to go to. A move that ends outside the zone clears the tally.
 
+## What may surprise you
+- Coming back to the rail after fine control can jump the list. If the finger is ahead of the list by then, its first move onward goes to where it points.
+- Minor labels may be left out where there's room for them, and may come and go when the rail's length changes by a pixel.
+- Where room is tight, a quiet month may be labeled while a busy one is under a dot.
+
 ## Limits
 Lengths and sizes go up to 2^31 - 1. A label, a dot, a travel and a level are each at least 1. Passing a number outside its range panics. A total of more than 2^56 items fails with `TooManyItems`.
 
