@@ -15,7 +15,7 @@ None.
 9. Every item's thumb is on the rail, from 0 to its length less one.
 10. A step lands on exactly the first item of a section, and passes over no section of its level that has items, labeled or not.
 11. Every section that's named for an item holds that item.
-12. No touch, lookup or step goes through all the sections, and nor does a move of any length in the section zone. A move under fine control may visit each mark that it crosses, and starting a drag may copy the marks' room, and the stops of a list that's short enough to be a constant.
+12. No touch, lookup or step goes through all the sections, and nor does a move of any length in the section zone. A move under fine control may visit each mark that it crosses. Starting a drag may visit every mark, and copy the stops of a list that's within rule 15's limit.
 13. With a snap level, a touch on the rail, short of its last pixel, lands on the first item of a section of that level or an outer one.
 14. Snapping never takes a touch out of the section of the snap level that it's in without snapping.
 15. A rail can be a `const` up to the limit in README.md, with or without a snap level. That limit is at least 20,000 sections.
@@ -32,7 +32,7 @@ None.
 - A run of omitted siblings has one dot. It goes without only if it's deeper than the snap level, or if the rail, or the room below its parent's label, is too short for a dot.
 - The list holds still while a finger crosses a label. With no snap level, it scrolls evenly through the section in the space below it.
 - The last scrolling stretch is the pixels below the last mark if that's a label, all of its room if it's a dot, and the whole rail if there's no mark. If it has more items than pixels, it scrolls evenly from its first item to its last: counting both from 0, pixel k leads to item k × (items − 1) ÷ (pixels − 1), rounded down. If it's one pixel, that leads to the last item.
-- With a snap level, those rules apply as if its sections held their items directly, and a touch goes back from the item that they give it to the nearest stop of that level. The last pixel and touches off either end aren't snapped.
+- With a snap level, those rules apply as if the sections at that level held their items directly, and a touch goes back from the item that they give it to the nearest stop of that level. The last pixel and touches off either end aren't snapped.
 - A drag snaps when it starts and while it's near the rail. Farther out, it goes on from the item that's showing, with the speeds of a list that ends at the snap level, and the steps of the whole list.
 - Position 0 leads to the first item, even on a rail of one pixel.
 - A parent's label and its first child's lead to the same item, whose thumb is at the parent's.

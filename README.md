@@ -105,7 +105,7 @@ Lengths and sizes go up to 2^31 - 1. A label, a dot, a travel and a level are ea
 
 A depth of 1,000 levels is safe, even if they're all shown, both in a web page and outside one. Layout recurses for each level that it shows, so more could overflow the stack.
 
-A rail can be a `const` if at most 20,000 of its sections hold items directly, with or without a snap level. Groups and empty sections don't count. From 20,001 on, the build is refused with this error, and it may be for a list that's more than 20,000 levels deep:
+A rail can be a `const` if at most 20,000 of its sections hold items directly, with or without a snap level. Groups and empty sections don't count, unless they make the list more than 20,000 levels deep. From 20,001 on, the build is refused with this error:
 
 ```
 error: const-owns: A constant can't hold a Frozen, because that has a count that changes. Any code can already read a constant, so store the value without the `Frozen`.
