@@ -1,45 +1,39 @@
 # Notes
 
-## Open questions
-None.
-
 ## Rules that always hold
-1. Moving down the rail never moves backward in the list, however far from the rail the finger is. That includes the section zone, and the way in or out of it.
-2. Touching any part of a label lands on exactly the first item of its section, and any part of a dot leads into its own run, with any snap level.
+1. Moving down the rail never moves backward in the list, however the finger's distance from the rail changes.
+2. Touching any part of a label lands on exactly the first item of its section, and any part of a dot leads into its own run.
 3. Labels and dots never overlap, and never hang off the rail.
-4. A minor label is shown only when its parent's label is shown too.
-5. A minor label never costs a major label its place.
-6. Every touch lands on an item that exists, and the two mappings agree with each other. From the rail's length on, a touch leads to the last item, so under rule 8's two exceptions they need agree only for touches on the rail.
-7. Far enough from the rail, a finger can stop on any item, however large its section is, and with any snap level.
-8. The last pixel leads to the last item, unless a label covers it or it's the only pixel. That holds for a touch, and for a drag that has stayed near the rail.
-9. Every item's thumb is on the rail, from 0 to its length less one.
-10. A step lands on exactly the first item of a section, and passes over no section of its level that has items, labeled or not.
-11. Every section that's named for an item holds that item.
-12. No touch, lookup or step goes through all the sections, and nor does a move of any length in the section zone. A move under fine control may visit each mark that it crosses. Starting a drag may visit every mark, and copy the stops of a list that's within rule 15's limit.
-13. With a snap level, a touch on the rail, short of its last pixel, lands on the first item of a section of that level or an outer one.
-14. Snapping never takes a touch out of the section of the snap level that it's in without snapping.
-15. A rail can be a `const` up to the limit in README.md, with or without a snap level. That limit is at least 20,000 sections.
-16. The depth that README.md calls safe is safe both in a web page and outside one, and is at least 1,000 levels.
+4. A minor label is shown only when its parent's label is shown too, and never costs a major label its place.
+5. Every touch lands on an item that exists, every item's thumb is on the rail, and the two mappings agree with each other. The last pixel leads to the last item, for a touch and for a drag that has stayed near the rail, unless a label covers it or it's the only pixel. A touch beyond it always does, so in those two cases the mappings need agree only for touches on the rail.
+6. Far enough from the rail, a finger can stop on any item, however large its section is.
+7. A step lands on exactly the first item of a section, and passes over no section of its level that has items, labeled or not.
+8. Every section that's named for an item holds that item.
+9. With a snap level, a touch on the rail, short of its last pixel, lands on the first item of a section of that level or an outer one. That's in the same section of that level as the touch would be with no snap level. Every other rule here holds with any snap level.
+10. No touch, lookup or step goes through all the sections, and nor does a move of any length in the section zone. A move under fine control may visit each mark that it crosses. Starting a drag may visit every mark, and copy the stops of a list that's short enough to be a constant.
+11. A rail can be a `const` up to the limit in README.md, which is at least 20,000 sections.
+12. The depth that README.md calls safe is safe both in a web page and outside one, and is at least 1,000 levels.
 
 ## Other rules
+Marks:
 - A section holds either items or other sections. Top-level labels are major, and all the others are minor.
-- An empty section has no mark and no room, and is never named or stopped at, since it has no first item. It still has its index in a path.
+- An empty section has no mark and no room, but still has its index in a path.
 - Spacing is blended among siblings. A section's children divide the room below its label, in the same column.
 - A major label may bend the spacing, even where that leaves nothing to blend. A tiny year keeps its label at the cost of a huge year's room.
 - When not all major labels fit, the first and last are tried first. Then, at any level, the longest omitted run is split by a label, preferring large and central sections, until no more fit.
 - A minor section is large if its own share is enough for its label, and exactly enough counts. A small one gets no label while its run has a large one with a greater share.
 - A minor label has to fit, with the marks already there, in the share of each run that was split to reach it. A crowd of small sections gets one share, and its labels and dots divide that.
 - A run of omitted siblings has one dot. It goes without only if it's deeper than the snap level, or if the rail, or the room below its parent's label, is too short for a dot.
-- The list holds still while a finger crosses a label. With no snap level, it scrolls evenly through the section in the space below it.
-- The last scrolling stretch is the pixels below the last mark if that's a label, all of its room if it's a dot, and the whole rail if there's no mark. If it has more items than pixels, it scrolls evenly from its first item to its last: counting both from 0, pixel k leads to item k × (items − 1) ÷ (pixels − 1), rounded down. If it's one pixel, that leads to the last item.
-- With a snap level, those rules apply as if the sections at that level held their items directly, and a touch goes back from the item that they give it to the nearest stop of that level. The last pixel and touches off either end aren't snapped.
-- A drag snaps when it starts and while it's near the rail. Farther out, it goes on from the item that's showing, with the speeds of a list that ends at the snap level, and the steps of the whole list.
-- Position 0 leads to the first item, even on a rail of one pixel.
+
+Touches and lookups:
+- With no snap level, the list scrolls evenly through a section in the space below its label.
+- The last scrolling stretch is the pixels below the last mark if that's a label, all of its room if it's a dot, and the whole rail if there's no mark. If it has more items than pixels, it scrolls evenly from its first item to its last: counting both from 0, pixel k leads to item k × (items − 1) ÷ (pixels − 1), rounded down. If it's one pixel, that leads to the last item, unless it's position 0.
 - A parent's label and its first child's lead to the same item, whose thumb is at the parent's.
-- Moving only sideways never moves the list.
-- When a finger comes back from fine control or the section zone, never moving backward wins, and the list waits until the finger has caught up with it. So that finger can cross a label without landing on its section, and if it's ahead of the list, its first move on the rail jumps there.
+- A path with a negative index leads to no section. A level deeper than the list's is the same as no level, though as a snap level it still snaps.
+
+Drags:
+- All of a move's travel counts at the distance where it ends, so moving only sideways never moves the list. Changing sides within the section zone keeps the tally.
+- When a finger comes back from fine control or the section zone, the list waits until the finger has caught up with it. So that finger can cross a label without landing on its section.
 - Just off the rail, unless that's in the section zone, a drag moves at half of the section's average speed on it. A parent's label counts as part of the first mark below it. The speed keeps halving with distance, down to single items.
-- A path with a negative index leads to no section. A level deeper than the list's is the same as no level.
 - A section reach that's at most `near` is allowed, and makes no zone.
-- All of a move's travel counts at the distance where it ends. Changing sides within the zone keeps the tally.
 - After a step, fine control starts from the middle of that item. A step with no stop to go to changes nothing, not even how far fine control has got through an item.
