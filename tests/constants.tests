@@ -1,14 +1,12 @@
 // Keeping the rail of a fixed list in a constant. If one can't be kept, this file doesn't build.
-import indexrail { FineControl, Level, Rail, Section, Style, lay_out }
+import indexrail { FineControl, Level, Section, Style }
+import ./helpers { rail_of }
 
 fn majors(count: Size) -> List<Section> { List.filled(count, Section("major", 10, 5)) }
 
-fn rail_of(sections: [Section], snap_level: Level?) -> Rail {
-  lay_out(sections, 600, Style { snap_level }) else panic("there are items")
-}
-
-const long_rails = [rail_of(majors(5000), none), rail_of(majors(5000), 1)]
-const longest_rails = [rail_of(majors(20_000), none), rail_of(majors(20_000), 1)]
+const by_majors = Style { snap_level: 1 }
+const long_rails = [rail_of(majors(5000), 600), rail_of(majors(5000), 600, by_majors)]
+const longest_rails = [rail_of(majors(20_000), 600), rail_of(majors(20_000), 600, by_majors)]
 
 test "the rail of thousands of sections can be a constant, with or without a snap level" {
   for rail in long_rails { expect rail.item_at(300) == 11_710 }
@@ -36,13 +34,13 @@ const snap_levels: List<Level?> = [none, 1, 2]
 
 const rails_at_limit = Shape.all.map(shape => {
   sections = shape.sections()
-  snap_levels.map(snap_level => rail_of(sections, snap_level))
+  snap_levels.map(snap_level => rail_of(sections, 600, Style { snap_level }))
 })
 
 test "at the limit, a constant of any shape answers as a rail that's laid out at run time does" {
   (shape, snap) = (each(Shape.all), each(0..snap_levels.size))
   fixed = rails_at_limit[Int(shape)][snap]
-  rail = rail_of(shape.sections(), snap_levels[snap])
+  rail = rail_of(shape.sections(), 600, Style { snap_level: snap_levels[snap] })
   expect fixed.marks == rail.marks
 
   control = FineControl { section_reach: 120 }

@@ -1,7 +1,8 @@
 // Measures the room that crowds of small minor sections get, whichever labels they're given.
-import indexrail { Percent, Section, Style, lay_out }
+import indexrail { Percent, Section, Style }
 import random
-import ./generated { Gap, MarkSize, bottom_of, top_of }
+import ./generated { Gap, MarkSize }
+import ./helpers { bottom_of, rail_of, top_of }
 
 // The children of one parent, and the room below its label.
 data Family { children: List<Section>, room: Int, style: Style }
@@ -36,8 +37,7 @@ fn Family.is_smaller_than_neighbors(self, from: Int, to: Int) -> Bool {
 // A crowd reaches from one large child, or an end, to the next.
 fn Family.check_crowds(self) {
   top = 1 + @style.gap
-  rail = lay_out([Section.group("parent", 1, @children)], top + @room, @style)
-    else panic("there are items")
+  rail = rail_of([Section.group("parent", 1, @children)], top + @room, @style)
   labeled = rail.marks[1..].filter(mark => mark.kind is :label(_)).map(mark => mark.path[1])
 
   var from = 0

@@ -1,10 +1,12 @@
+// Dragging on the rail, and under fine control away from it.
 import indexrail { FineControl, Rail, Section, Style, lay_out }
-import ./generated { Case, top_of }
+import ./generated { Case, Coordinate, Distance }
+import ./helpers { rail_of, top_of }
 
 // Its labels are at 0, 100 and 200.
 fn lopsided_rail() -> Rail {
   sections = [Section("A", 10, 5), Section("B", 10, 1_000_000_000), Section("C", 10, 5)]
-  lay_out(sections, 300, Style { proportional_percent: 0 }) else panic("there are items")
+  rail_of(sections, 300, Style { proportional_percent: 0 })
 }
 
 test "far from the rail, 8 pixels move one item of a billion" {
@@ -29,7 +31,7 @@ test "the same move covers fewer items the farther out it's made" {
 
 test "the speed halves evenly between the caller's own near and far" {
   // B has 2^17 items a pixel. From half of that down to an item in 16 pixels is 20 halvings.
-  rail = lay_out([Section("B", 10, 1024 << 17)], 1024) else panic("there are items")
+  rail = rail_of([Section("B", 10, 1024 << 17)], 1024)
   near = each(0, 10, 500)
   pixels_per_halving = each(1, 3, 50)
   control = FineControl { near, far: near + 20 * pixels_per_halving, item_travel: 16 }
@@ -45,7 +47,7 @@ test "the speed halves evenly between the caller's own near and far" {
 
 test "a sparse section moves at half its speed on the rail, at any distance" {
   // It has an item every 16 pixels. The drag starts in the middle of the first.
-  rail = lay_out([Section("A", 10, 16)], 256) else panic("there are items")
+  rail = rail_of([Section("A", 10, 16)], 256)
   var drag = rail.start_drag(0)
   expect drag.move_to(10 * 32, each(41, 140, 240, 1000)) == 10
 }
@@ -53,7 +55,7 @@ test "a sparse section moves at half its speed on the rail, at any distance" {
 test "sliding off a rail of crowded years halves the speed" {
   // Each year has 26 pixels: 18 for its label, and 8 for a dot that stands for its months.
   year = Section.group("year", 14, List.filled(12, Section("month", 10, 1000)))
-  rail = lay_out(List.filled(25, year), 650) else panic("there are items")
+  rail = rail_of(List.filled(25, year), 650)
   years_passed = [0, 41].map(distance => {
     var drag = rail.start_drag(0)
     drag.move_to(270, distance) / year.item_count
@@ -79,15 +81,12 @@ test "back on the rail, the list waits for the finger to catch up" {
 
 test "the wildest moves on the largest rails stop at the ends of the list" {
   item_count = each(1, 1 << 56)
-  rail = lay_out([Section("A", 1, item_count)], each(1, 0x7fff_ffff)) else panic("there are items")
+  rail = rail_of([Section("A", 1, item_count)], each(1, 0x7fff_ffff))
   distance = each(Int.min_value(), 0, 41, 200, Int.max_value())
   var drag = rail.start_drag(Int.min_value())
   expect drag.move_to(Int.max_value(), distance) == item_count - 1
   expect drag.move_to(Int.min_value(), distance) == 0
 }
-
-type Coordinate = Int where -50 <= it <= 550
-type Distance = Int where -300 <= it <= 300
 
 test "the list never moves against the finger" (
   case: Case,

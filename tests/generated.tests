@@ -1,4 +1,5 @@
-// Generated lists of up to three levels, and a plain account of where their sections begin.
+// Generated lists of up to three levels, and a plain account of where their sections begin. Like
+// helpers.tests, this file has no tests of its own.
 import indexrail { Percent, Rail, Section, SectionInfo, Style, lay_out }
 
 pub type MarkSize = Int where 1 <= it <= 24
@@ -6,6 +7,10 @@ pub type Gap = Int where 0 <= it <= 6
 pub type RailLength = Int where 1 <= it <= 500
 pub type Magnitude = Int where 0 <= it <= 9
 pub type Depth = Int where 1 <= it <= 4
+
+// Where a finger is along a generated rail or a little off its ends, and how far to either side.
+pub type Coordinate = Int where -50 <= it <= 550
+pub type Distance = Int where -300 <= it <= 300
 
 // Counts range from 0 to billions, so that siblings differ enormously.
 pub data Leaf { label_size: MarkSize, count: u8, magnitude: Magnitude }
@@ -48,19 +53,6 @@ pub fn Case.style(self) -> Style {
 }
 
 pub fn Case.rail(self) -> Rail? { lay_out(@sections(), @length, @style()) }
-
-// Where the room of the mark that begins with this item starts. That's the item's thumb, except
-// that a last dot of one pixel leads past its first item.
-pub fn top_of(rail: Rail, first_item: Int) -> Int {
-  var position = rail.position_of(first_item) else panic("it's an item")
-  while rail.item_at(position) < first_item { position += 1 }
-  position
-}
-
-// Where the room of the mark that ends just before this item ends.
-pub fn bottom_of(rail: Rail, end_item: Int) -> Int {
-  if end_item == rail.item_count() { rail.length() } else { top_of(rail, end_item) }
-}
 
 pub data Entry { path: List<Size>, label_size: Int, own_items: Int }
 

@@ -1,17 +1,11 @@
 // Finding the mark and the sections for an item, and the section at a path.
 import indexrail { Rail, Section, SectionInfo, lay_out }
 import ./generated { Case }
-import ./photos { photo_rail }
+import ./helpers { photo_rail, picture }
 
 test "the mark to highlight is the innermost label or dot that has the item" {
   rail = photo_rail()
-  expect rail.marks.map(mark => (mark.kind, Int(mark.start))) == [
-    (:label("2025"), 0),
-    (:label("2026"), 18),
-    (:label("Feb"), 36),
-    (:dot, 70),
-    (:label("Undated"), 82),
-  ]
+  expect picture(rail) == "2025@0 2026@18 Feb@36 •@70 Undated@82"
   expect [3, 43, 50_050, 50_144].map(item => rail.mark_of(item)) == [0, 2, 3, 4]
 }
 

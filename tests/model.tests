@@ -2,7 +2,8 @@
 // at a time. It shares no code with the package.
 import indexrail { Rail, Section, Style, lay_out }
 import random
-import ./generated { Case, top_of }
+import ./generated { Case }
+import ./helpers { rail_of, top_of }
 
 // The siblings that have items, and the stretch of the rail that they divide.
 data Group { sections: List<Section>, indexes: List<Size>, is_major: Bool, room: Int, style: Style }
@@ -290,7 +291,7 @@ test "so do the shortest rails" {
   years = List.filled(each(1..=3), Section.group("year", each(1, 2), months))
   style = Style { dot_size: 1, gap: each(0, 1) }
   for length in 1..=16 {
-    rail = lay_out(years, length, style) else panic("there are items")
+    rail = rail_of(years, length, style)
     check_group(rail, years, [], 0, length, style)
   }
 }

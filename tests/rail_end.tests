@@ -1,16 +1,11 @@
 // The end of the rail: where its last scrolling stretch leads, and where the last items' thumbs go.
-import indexrail { Rail, Section, Style, lay_out }
+import indexrail { Rail, Section, Style }
 import ./generated { Case }
+import ./helpers { items_at, picture, rail_of }
 
 const terminal = Style { dot_size: 1, gap: 0 }
 
-fn rail_of(sections: [Section], length: Int, style: Style = Style {}) -> Rail {
-  lay_out(sections, length, style) else panic("there are items")
-}
-
 fn three_days() -> List<Section> { ["Mon", "Tue", "Wed"].map(day => Section(day, 1, 50_000)) }
-
-fn items_at(rail: Rail, positions: [Int]) -> List<Int> { positions.map(at => rail.item_at(at)) }
 
 fn is_last_pixel_labeled(rail: Rail) -> Bool {
   rail.marks.any(mark => mark.kind is :label(_) and mark.end() == rail.length())
@@ -25,7 +20,7 @@ test "a crowded last section scrolls from its first item to its last" {
 
 test "a terminal's bottom row leads to the last line of a log" {
   rail = rail_of(three_days(), 24, terminal)
-  expect rail.marks.map(mark => Int(mark.start)) == [0, 8, 16]
+  expect picture(rail) == "Mon@0 Tue@8 Wed@16"
   expect items_at(rail, [15, 17, 20, 23]) == [92_857, 100_000, 124_999, 149_999]
   expect rail.position_of(149_999) == 23
 
@@ -35,7 +30,7 @@ test "a terminal's bottom row leads to the last line of a log" {
 
 test "a label on the last pixel still leads to its first item, and has the last item's thumb" {
   rail = rail_of(three_days(), 3, terminal)
-  expect rail.marks[2].kind == :label("Wed") and rail.marks[2].start == 2
+  expect picture(rail) == "Mon@0 Tue@1 Wed@2"
   expect items_at(rail, [2, 3]) == [100_000, 149_999]
   expect rail.position_of(149_999) == 2
 }
@@ -43,7 +38,7 @@ test "a label on the last pixel still leads to its first item, and has the last 
 test "a last dot scrolls through all of its room, even with an empty section after it" {
   months = List.filled(12, Section("month", 10, 100))
   rail = rail_of([Section.group("2026", 14, months), Section("2027", 14, 0)], 30)
-  expect rail.marks.map(mark => (mark.kind, Int(mark.start))) == [(:label("2026"), 0), (:dot, 20)]
+  expect picture(rail) == "2026@0 •@20"
   expect items_at(rail, [18, 24, 29]) == [0, 654, 1199]
 }
 
@@ -62,7 +57,7 @@ test "a stretch of one pixel leads to the last item, unless it's at position 0" 
 
 test "so does a last dot of one pixel, which leaves its first item no pixel" {
   rail = rail_of(three_days(), 2, terminal)
-  expect rail.marks.map(mark => (mark.kind, Int(mark.start))) == [(:label("Mon"), 0), (:dot, 1)]
+  expect picture(rail) == "Mon@0 •@1"
   expect items_at(rail, [0, 1]) == [0, 149_999]
   expect rail.position_of(50_000) == 0
 }

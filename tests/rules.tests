@@ -1,6 +1,7 @@
 // Tries the rules on generated lists, using only what a caller can see.
 import indexrail { Mark, Rail, Section, lay_out }
-import ./generated { Case, bottom_of, items_before, items_under }
+import ./generated { Case, items_before, items_under }
+import ./helpers { bottom_of }
 
 fn parent_of(path: [Size]) -> [Size] { path[..path.size - 1] }
 

@@ -2,15 +2,11 @@
 import indexrail { Drag, FineControl, Level, Section, lay_out }
 import sim
 import tasks
-import ./generated { Case, Depth }
-import ./photos { photo_rail }
+import ./generated { Case, Coordinate, Depth }
+import ./helpers { items_along, photo_rail }
 
 fn drag_from_top(level: Level? = none) -> Drag {
   photo_rail().start_drag(0, FineControl { section_reach: 120, level })
-}
-
-fn items_along(edit drag: Drag, positions: [Int], distance: Int) -> List<Int> {
-  positions.map(position => drag.move_to(position, distance))
 }
 
 test "each whole section travel takes one step, and the rest is kept" {
@@ -89,7 +85,6 @@ test "the wildest moves in the zone stop at the last section and the first" {
   expect drag.move_to(Int.min_value(), -100) == 0
 }
 
-type Coordinate = Int where -50 <= it <= 550
 type SectionTravel = Int where 1 <= it <= 40
 
 // With the default near and a reach of 120, these are the edges of each kind of drag.

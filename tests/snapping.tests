@@ -1,25 +1,20 @@
 // Snapping a touch to the beginning of its section.
-import indexrail { Drag, FineControl, Level, Rail, Section, Style, lay_out }
+import indexrail { FineControl, Level, Rail, Section, Style, lay_out }
 import sim
 import tasks
 import ../demo/samples
-import ./generated { Case, Depth }
-import ./photos { photo_rail }
-import ./pictures { picture }
+import ./generated { Case, Coordinate, Depth, Distance }
+import ./helpers { items_along, items_at, photo_rail, picture, rail_of }
 
 // Its marks are A, C, a dot for D to F, and G.
 fn contacts_rail(snap_level: Level? = 1) -> Rail {
   letters = [("A", 60), ("B", 0), ("C", 300), ("D", 5), ("E", 8), ("F", 7), ("G", 100)]
   sections = letters.map(((name, item_count)) => Section(name, 12, item_count))
-  lay_out(sections, 70, Style { snap_level }) else panic("there are items")
+  rail_of(sections, 70, Style { snap_level })
 }
 
-fn items_at(rail: Rail, positions: [Int]) -> List<Int> { positions.map(at => rail.item_at(at)) }
-
-fn mark_starts(rail: Rail) -> List<Int> { rail.marks.map(mark => Int(mark.start)) }
-
 test "a touch below a letter leads to its first item" {
-  expect mark_starts(contacts_rail()) == [0, 16, 42, 54]
+  expect picture(contacts_rail()) == "A@0 C@16 •@42 G@54"
   expect items_at(contacts_rail(), [15, 16, 37, 68]) == [0, 60, 60, 380]
   expect items_at(contacts_rail(none), [15, 16, 37, 68]) == [45, 60, 330, 446]
 }
@@ -45,7 +40,7 @@ test "thumbs follow where the snapped touches lead" {
 }
 
 test "a touch snaps to whole years, or to whole months" {
-  expect mark_starts(photo_rail(60, 1)) == [0, 18, 42]
+  expect picture(photo_rail(60, 1)) == "2025@0 2026@18 Undated@42"
   expect items_at(photo_rail(60, 1), [15, 41, 58]) == [0, 43, 50_140]
   expect items_at(photo_rail(60, each(2, 9, Int.max_value())), [15, 41, 58]) == [3, 43, 50_140]
   expect items_at(photo_rail(100, 2), [66, 68, 69, 98]) == [43, 50_043, 50_050, 50_140]
@@ -68,7 +63,7 @@ test "all the room of the hidden months leads to their year" {
 
 // It has room to label many of the months.
 fn demo_rail_by_years() -> Rail {
-  lay_out(samples.photos(14, 10), 600, Style { snap_level: 1 }) else panic("there are items")
+  rail_of(samples.photos(14, 10), 600, Style { snap_level: 1 })
 }
 
 test "a rail that snaps to years shows no month, and leads to none" {
@@ -91,8 +86,7 @@ fn calendar_rail(snap_level: Level) -> Rail {
     Section.group("Feb", 10, [Section("1", 8, 10), Section("2", 8, 40)]),
   ]
 
-  lay_out([Section.group("2026", 14, months)], 118, Style { snap_level })
-    else panic("there are items")
+  rail_of([Section.group("2026", 14, months)], 118, Style { snap_level })
 }
 
 test "a rail that snaps to months shows no day, and one that snaps to days does" {
@@ -201,10 +195,6 @@ test "snapping changes no lookup or step" (case: Case, level: Depth, step_level:
   }
 }
 
-fn items_along(edit drag: Drag, positions: [Int], distance: Int) -> List<Int> {
-  positions.map(position => drag.move_to(position, distance))
-}
-
 test "a drag snaps when it starts, and while it's near the rail" {
   var drag = contacts_rail().start_drag(30)
   expect drag.item() == 60
@@ -241,9 +231,6 @@ test "far from the rail, a finger still stops on every item" {
   var drag = contacts_rail().start_drag(0)
   for item in 0..480 { expect drag.move_to(8 * item, 240) == item }
 }
-
-type Coordinate = Int where -50 <= it <= 550
-type Distance = Int where -300 <= it <= 300
 
 test "near the rail, a drag goes where a snapped touch does, unless that's against the finger" (
   case: Case,

@@ -3,7 +3,7 @@ import indexrail { Level, Rail, Section, lay_out }
 import sim
 import tasks
 import ./generated { Case, Depth }
-import ./photos { photo_rail }
+import ./helpers { photo_rail }
 
 fn stops_after_first(rail: Rail, level: Level?) -> List<Int> {
   var visited = List<Int>()
