@@ -1,6 +1,13 @@
 // Keeping the rail of a fixed list in a constant. If one can't be kept, this file doesn't build.
 import indexrail { FineControl, Level, Section, Style }
-import ./helpers { rail_of }
+import ./helpers { contacts_rail, letters, rail_of }
+
+const short_rail = rail_of(letters([5, 4, 4, 5]), 100, Style { gap: 2 })
+const snapping_rail = contacts_rail()
+
+test "the rail of a fixed list can be a constant" { expect short_rail.next_stop(5) == 9 }
+
+test "a rail that snaps can be a constant" { expect snapping_rail.item_at(37) == 60 }
 
 fn majors(count: Size) -> List<Section> { List.filled(count, Section("major", 10, 5)) }
 

@@ -6,6 +6,18 @@ pub fn rail_of(sections: [Section], length: Length, style: Style = Style {}) -> 
   lay_out(sections, length, style) else panic("there are items")
 }
 
+// Sections named A, B, C and so on, with labels of 10.
+pub fn letters(item_counts: [Size]) -> List<Section> {
+  List.filled_by(item_counts.size, i => Section("{Char('A' + u8(i))}", 10, item_counts[i]))
+}
+
+// A few contacts, with an empty letter. Its marks are A, C, a dot for D to F, and G.
+pub fn contacts_rail(snap_level: Level? = 1) -> Rail {
+  counts = [("A", 60), ("B", 0), ("C", 300), ("D", 5), ("E", 8), ("F", 7), ("G", 100)]
+  sections = counts.map(((name, item_count)) => Section(name, 12, item_count))
+  rail_of(sections, 70, Style { snap_level })
+}
+
 // A small photo library, with an empty month, a huge one, and a major that has no months.
 // At a length of 100, its marks are 2025, 2026, Feb, a dot and Undated. At 5, it has none.
 pub fn photo_rail(length: Length = 100, snap_level: Level? = none) -> Rail {

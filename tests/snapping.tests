@@ -4,14 +4,7 @@ import sim
 import tasks
 import ../demo/samples
 import ./generated { Case, Coordinate, Depth, Distance }
-import ./helpers { items_along, items_at, photo_rail, picture, rail_of }
-
-// Its marks are A, C, a dot for D to F, and G.
-fn contacts_rail(snap_level: Level? = 1) -> Rail {
-  letters = [("A", 60), ("B", 0), ("C", 300), ("D", 5), ("E", 8), ("F", 7), ("G", 100)]
-  sections = letters.map(((name, item_count)) => Section(name, 12, item_count))
-  rail_of(sections, 70, Style { snap_level })
-}
+import ./helpers { contacts_rail, items_along, items_at, photo_rail, picture, rail_of }
 
 test "a touch below a letter leads to its first item" {
   expect picture(contacts_rail()) == "A@0 C@16 •@42 G@54"
@@ -101,10 +94,6 @@ test "the longest rail and list snap" {
   rail = try lay_out(sections, 0x7fff_ffff, Style { snap_level: 1 })
   expect items_at(rail, [1 << 29, 0x7fff_fffd, 0x7fff_fffe]) == [0, 1 << 55, (1 << 56) - 1]
 }
-
-const fixed_rail = contacts_rail()
-
-test "a rail that snaps can be a constant" { expect fixed_rail.item_at(37) == 60 }
 
 fn snapping_rail(case: Case, snap_level: Level) -> Rail? {
   lay_out(case.sections(), case.length, Style { ..case.style(), snap_level })

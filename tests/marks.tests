@@ -1,73 +1,10 @@
-import indexrail { FineControl, Percent, Section, Style, TooManyItems, lay_out }
-import ./helpers { items_at, picture, rail_of }
+// Examples of which marks a list gets, where they go, and what touching them leads to.
+import indexrail { Percent, Section, Style, TooManyItems, lay_out }
+import ./helpers { items_at, letters, picture, rail_of }
 
 // With this gap, a letter takes 12 pixels and a dot takes 6.
 fn tight(proportional_percent: Percent) -> Style {
   Style { proportional_percent, dot_size: 4, gap: 2 }
-}
-
-fn letters(item_counts: [Size]) -> List<Section> {
-  List.filled_by(item_counts.size, i => Section("{Char('A' + u8(i))}", 10, item_counts[i]))
-}
-
-test "the defaults are those that the README lists" {
-  expect Style {} == Style { proportional_percent: 50, dot_size: 4, gap: 4, snap_level: none }
-  expect FineControl {} == FineControl {
-    near: 40,
-    far: 240,
-    item_travel: 8,
-    section_reach: 0,
-    section_travel: 12,
-    level: none,
-  }
-}
-
-fn readme_years() -> List<Section> {
-  [
-    Section.group("2025", 14, [Section("Nov", 10, 3), Section("Dec", 10, 40)]),
-    Section.group("2026", 14, [
-      Section("Jan", 10, 50_000),
-      Section("Feb", 10, 12),
-      Section("Mar", 10, 7),
-      Section("Apr", 10, 90),
-    ]),
-  ]
-}
-
-test "the README's example" {
-  years = readme_years()
-  rail = rail_of(years, 160)
-  expect picture(rail) == "2025@0 •@18 Dec@26 2026@40 Jan@58 •@123 Mar@133 •@149"
-
-  var drag = rail.start_drag(100)
-  touched = drag.item()
-  on_rail = drag.move_to(108, 0)
-  expect on_rail - touched > 2000
-  expect drag.move_to(116, 240) == on_rail + 1
-  expect rail.position_of(drag.item()) == 108
-
-  sections = try rail.sections_of(50_045)
-  expect sections.reversed().map(section => section.name).join(" ") == "Feb 2026"
-  expect rail.next_stop(50_045) == 50_055 and rail.previous_stop(50_045, 1) == 43
-
-  var by_months = rail.start_drag(0, FineControl { section_reach: 120 })
-  expect by_months.move_to(12, 100) == 3
-  expect by_months.move_to(36, 100) == 50_043
-
-  snapping = try lay_out(years, 160, Style { snap_level: 2 })
-  expect snapping.item_at(100) == 43 and rail.item_at(100) > 43
-}
-
-test "the README's list shows only years when it snaps to them" {
-  rail = try lay_out(readme_years(), 160, Style { snap_level: 1 })
-  expect picture(rail) == "2025@0 2026@40"
-  expect items_at(rail, [30, 150, 159]) == [0, 43, 50_151]
-}
-
-test "the README's list keeps all its marks at a snap level that's as deep as it is" {
-  rail = try lay_out(readme_years(), 160, Style { snap_level: each(2, 9) })
-  expect picture(rail) == "2025@0 •@18 Dec@26 2026@40 Jan@58 •@123 Mar@133 •@149"
-  expect items_at(rail, [30, 150]) == [3, 50_062]
 }
 
 test "the blend moves the labels" {
@@ -121,9 +58,8 @@ test "there's no rail without items or length" {
 }
 
 test "an item that isn't in the list has no position" {
-  expect rail_of(letters([5]), 100, tight(50))
-      .position_of(each(Int.min_value(), -1, 5, Int.max_value()))
-    is none
+  rail = rail_of(letters([5]), 100, tight(50))
+  expect rail.position_of(each(Int.min_value(), -1, 5, Int.max_value())) is none
 }
 
 test "the largest list fits the longest rail, and one more item is refused" {
@@ -220,7 +156,3 @@ test "a group with too many items is refused" {
   expect Section.group("all", 10, letters([1 << 56, 1])) fails TooManyItems {}
   expect "{TooManyItems {}}".starts_with("the sections have more than 2^56 items")
 }
-
-const fixed_rail = rail_of(letters([5, 4, 4, 5]), 100, tight(50))
-
-test "the rail of a fixed list can be a constant" { expect fixed_rail.next_stop(5) == 9 }

@@ -1,0 +1,63 @@
+// The defaults that README.md lists, and the answers for its list of years and months.
+import indexrail { FineControl, Section, Style, lay_out }
+import ./helpers { items_at, picture, rail_of }
+
+test "the defaults are those that the README lists" {
+  expect Style {} == Style { proportional_percent: 50, dot_size: 4, gap: 4, snap_level: none }
+  expect FineControl {} == FineControl {
+    near: 40,
+    far: 240,
+    item_travel: 8,
+    section_reach: 0,
+    section_travel: 12,
+    level: none,
+  }
+}
+
+fn readme_years() -> List<Section> {
+  [
+    Section.group("2025", 14, [Section("Nov", 10, 3), Section("Dec", 10, 40)]),
+    Section.group("2026", 14, [
+      Section("Jan", 10, 50_000),
+      Section("Feb", 10, 12),
+      Section("Mar", 10, 7),
+      Section("Apr", 10, 90),
+    ]),
+  ]
+}
+
+test "the README's example" {
+  years = readme_years()
+  rail = rail_of(years, 160)
+  expect picture(rail) == "2025@0 •@18 Dec@26 2026@40 Jan@58 •@123 Mar@133 •@149"
+
+  var drag = rail.start_drag(100)
+  touched = drag.item()
+  on_rail = drag.move_to(108, 0)
+  expect on_rail - touched > 2000
+  expect drag.move_to(116, 240) == on_rail + 1
+  expect rail.position_of(drag.item()) == 108
+
+  sections = try rail.sections_of(50_045)
+  expect sections.reversed().map(section => section.name).join(" ") == "Feb 2026"
+  expect rail.next_stop(50_045) == 50_055 and rail.previous_stop(50_045, 1) == 43
+
+  var by_months = rail.start_drag(0, FineControl { section_reach: 120 })
+  expect by_months.move_to(12, 100) == 3
+  expect by_months.move_to(36, 100) == 50_043
+
+  snapping = try lay_out(years, 160, Style { snap_level: 2 })
+  expect snapping.item_at(100) == 43 and rail.item_at(100) > 43
+}
+
+test "the README's list shows only years when it snaps to them" {
+  rail = try lay_out(readme_years(), 160, Style { snap_level: 1 })
+  expect picture(rail) == "2025@0 2026@40"
+  expect items_at(rail, [30, 150, 159]) == [0, 43, 50_151]
+}
+
+test "the README's list keeps all its marks at a snap level that's as deep as it is" {
+  rail = try lay_out(readme_years(), 160, Style { snap_level: each(2, 9) })
+  expect picture(rail) == "2025@0 •@18 Dec@26 2026@40 Jan@58 •@123 Mar@133 •@149"
+  expect items_at(rail, [30, 150]) == [3, 50_062]
+}
