@@ -1,5 +1,6 @@
 // Dragging on the rail, and under fine control away from it.
 import indexrail { FineControl, Rail, Section, Style, lay_out }
+import ../demo/samples
 import ./generated { Case, Coordinate, Distance }
 import ./helpers { rail_of, top_of }
 
@@ -77,6 +78,14 @@ test "back on the rail, the list waits for the finger to catch up" {
   expect drag.move_to(105, 0) == 499_999_995
   expect drag.move_to(205, 0) == 1_000_000_005
   expect drag.move_to(105, 0) == 5
+}
+
+test "back on the rail ahead of the list, the first move onward jumps to the finger" {
+  var drag = rail_of(samples.photos(14, 10), 600).start_drag(340)
+  expect drag.item() == 23_513
+  expect drag.move_to(420, 240) == 23_523
+  expect drag.move_to(420, 40) == 23_523
+  expect drag.move_to(421, 40) == 67_549
 }
 
 test "the wildest moves on the largest rails stop at the ends of the list" {

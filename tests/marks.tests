@@ -1,5 +1,6 @@
 // Examples of which marks a list gets, where they go, and what touching them leads to.
 import indexrail { Percent, Section, Style, TooManyItems, lay_out }
+import ../demo/samples
 import ./helpers { items_at, letters, picture, rail_of }
 
 // With this gap, a letter takes 12 pixels and a dot takes 6.
@@ -98,6 +99,22 @@ test "a month whose share is exactly enough for its label keeps it" {
 
   rail = rail_of([year], 66)
   expect picture(rail) == "2026@0 Jan@18 •@38 Apr@52"
+}
+
+test "one pixel short of room for twelve months, each run keeps to its share and seven are left" {
+  year = Section.group("year", 14, List.filled_by(12, at => Section("{at + 1}", 10, 100)))
+  expect picture(rail_of([year], 186))
+    == "year@0 1@18 2@32 3@46 4@60 5@74 6@88 7@102 8@116 9@130 10@144 11@158 12@172"
+  expect picture(rail_of([year], 185))
+    == "year@0 1@18 •@34 3@45 4@59 •@76 6@87 7@101 •@118 9@129 •@146 11@157 •@174"
+}
+
+test "where room is tight, a quiet month may be labeled while a busy one is under a dot" {
+  photos = samples.photos(14, 10)
+  rail = rail_of(photos, 300, Style { proportional_percent: 100 })
+  expect picture(rail).contains(" 2023@18 •@36 Dec@44 2024@")
+  expect rail.marks.first_where(mark => mark.start == 36)?.item_count == 13_780
+  expect picture(rail_of(photos, 300)).contains(" 2023@30 •@48 Jun@56 •@71 2024@")
 }
 
 test "a hundred small sections can't squeeze one that has most of the items" {

@@ -89,6 +89,42 @@ test "a rail that snaps to months shows no day, and one that snaps to days does"
   expect items_at(calendar_rail(3), [50, 67, 100, 117]) == [20, 20, 60, 99]
 }
 
+// It has room for the year's label and one dot.
+fn short_calendar_rail(snap_level: Level) -> Rail {
+  months = [("Jan", 20, 30), ("Feb", 10, 40), ("Mar", 5, 15)].map(((name, first, second)) => {
+    Section.group(name, 10, [Section("1", 8, first), Section("2", 8, second)])
+  })
+
+  rail_of([Section.group("2026", 14, months)], 30, Style { snap_level })
+}
+
+test "under one dot, touches and thumbs snap to months, to days or to the year" {
+  for (snap_level, marks, items, thumb) in [
+    (2, "2026@0 •@20", [0, 50, 50, 100, 119], 23),
+    (3, "2026@0 •@20", [20, 50, 60, 105, 119], 24),
+    (1, "2026@0", [0, 0, 0, 0, 119], 0),
+  ] {
+    rail = short_calendar_rail(snap_level)
+    expect picture(rail) == marks
+    expect items_at(rail, [22, 23, 27, 28, 29]) == items
+    expect rail.position_of(99) == thumb
+  }
+}
+
+test "a list that begins with empty sections snaps, and they still count in paths" {
+  majors = [
+    Section("2024", 14, 0),
+    Section.group("2025", 14, [Section("Nov", 10, 0), Section("Dec", 10, 40)]),
+    Section("Undated", 14, 10),
+  ]
+
+  rail = rail_of(majors, 100, Style { snap_level: 2 })
+  expect picture(rail) == "2025@0 Dec@18 Undated@65"
+  expect rail.marks.map(mark => mark.path) == [[1], [1, 1], [2]]
+  expect items_at(rail, [64, 65, 98, 99]) == [0, 40, 40, 49]
+  expect rail.mark_of(0) == 1 and rail.previous_stop(39) == 0
+}
+
 test "the longest rail and list snap" {
   sections = [Section("A", 1, 1 << 55), Section("B", 1, 1 << 55)]
   rail = try lay_out(sections, 0x7fff_ffff, Style { snap_level: 1 })
@@ -214,6 +250,18 @@ test "fine control on a rail that snaps to years goes at the whole year's speed"
 test "the section zone stops at months that the snap level hides" {
   var drag = demo_rail_by_years().start_drag(460, FineControl { section_reach: 120 })
   expect drag.move_to(472, 100) == 20_983
+}
+
+test "a list that's too long for a constant snaps by one level, and steps by another" {
+  major = Section.group("major", 14, List.filled(300, Section("minor", 10, 5)))
+  rail = rail_of(List.filled(100, major), 1800, Style { snap_level: 1 })
+
+  var by_minors = rail.start_drag(917, FineControl { section_reach: 120 })
+  expect by_minors.item() == 75_000
+  expect by_minors.move_to(941, 100) == 75_010 and by_minors.move_to(949, 240) == 75_011
+
+  var by_majors = rail.start_drag(917, FineControl { section_reach: 120, level: 1 })
+  expect by_majors.move_to(941, 100) == 78_000 and by_majors.move_to(949, 240) == 78_001
 }
 
 test "far from the rail, a finger still stops on every item" {
