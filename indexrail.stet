@@ -8,6 +8,7 @@ pub module
 
 import ./src/drag
 import ./src/layout { Layout, are_true_to, label_every_major, stand_for }
+import ./src/mapping { Mapping }
 import ./src/outline {
   Outline, are_holders, begins_section, first_item_begins_major, has_items_at, section_begins,
 }
@@ -15,7 +16,6 @@ import ./src/section { count_items, items_before, items_in }
 import ./src/slots { room_for_labels }
 import ./src/spacing
 import ./src/stops { Stops, is_within }
-import ./src/track { Track }
 import ./src/units
 
 pub type Length = units.Length
@@ -33,19 +33,17 @@ pub type FineControl = drag.FineControl
 
 pub type Rail {
   pub readonly marks: List<Mark>,  // From top to bottom.
-  track: Track,
+  mapping: Mapping,
   outline: Outline,
-  stops: Stops,
 }
-  claim @track.is_complete() and @track.item_count == items_in(@sections())
-  claim @marks.is_empty() or @marks.size == @track.bands.size
+  claim @mapping.track.item_count == items_in(@sections())
+  claim @marks.is_empty() or @marks.size == @mapping.track.bands.size
   claim every at, mark in @marks {
-    mark.first_item == @track.bands[at].first_item
-      and mark.item_count >= @track.bands[at].item_count
+    mark.first_item == @mapping.track.bands[at].first_item
+      and mark.item_count >= @mapping.track.bands[at].item_count
   }
-  claim @stops.item_count == @track.item_count
   claim every item: Int {
-    every level: Level? { @stops.has(item, level) == @is_stop(item, level) }
+    every level: Level? { @mapping.stops.has(item, level) == @is_stop(item, level) }
   }
 
 // Returns none if there's no rail to show, because the list has no items or the length is 0.
@@ -83,22 +81,25 @@ pub fn lay_out(sections: [Section], length: Length, style: Style = Style {}) -> 
 
   item_count = count_items(sections)
   if item_count == 0 or length == 0 { return none }
-  var laid_out = Layout.new(sections, item_count, length, style)
+  Layout { marks, track, .. } = Layout.new(sections, item_count, length, style)
   all_sections = Outline.new(sections)
-  all_stops = all_sections.stops()
+  all_stops = Stops.new(all_sections.stops(), item_count)
   proof first_item_begins_major(sections)
-  laid_out.track.snap_to(style.snap_level.map(level => Stops.down_to(level, all_stops, item_count)))
 
-  Layout { marks, track, .. } = take laid_out
-  rail = Rail { marks, track, stops: Stops.new(all_stops, item_count), outline: all_sections }
+  rail = Rail {
+    marks,
+    mapping: Mapping.new(track, all_stops, style.snap_level),
+    outline: all_sections,
+  }
+
   prove rail.snaps_to(style.snap_level)
   proof marks_are_on_stops(rail, style.snap_level)
   rail
 }
 
-pub fn Rail.length(self) -> Int { @track.length }
+pub fn Rail.length(self) -> Int { @mapping.track.length }
 
-pub fn Rail.item_count(self) -> Int { @track.item_count }
+pub fn Rail.item_count(self) -> Int { @mapping.track.item_count }
 
 fn Rail.has_item(self, item: Int) -> Bool { 0 <= item < @item_count() }
 
@@ -110,7 +111,7 @@ pub fn Rail.item_at(self, position: Int) -> Int {
   claim if position <= 0 { result == 0 }
   claim if position >= @length() { result == @item_count() - 1 }
 
-  @track.item_at(position)
+  @mapping.item_at(position)
 }
 
 // Returns where to draw the thumb for an item, from 0 to the rail's length less one, or none if the
@@ -127,7 +128,7 @@ pub fn Rail.position_of(self, item: Int) -> Int? {
       }
   }
 
-  if 0 <= item < @item_count() { @track.position_of(item) } else { none }
+  if 0 <= item < @item_count() { @mapping.position_of(item) } else { none }
 }
 
 // Returns the sections that hold an item, labeled or not, from the major to the innermost. It's
@@ -174,7 +175,7 @@ pub fn Rail.next_stop(self, item: Int, level: Level? = none) -> Int? {
     }
   }
 
-  if @has_item(item) { @stops.step(item, 1, level) } else { none }
+  if @has_item(item) { @mapping.stops.step(item, 1, level) } else { none }
 }
 
 // Returns the nearest stop before an item, which from the middle of a section is its beginning.
@@ -186,15 +187,14 @@ pub fn Rail.previous_stop(self, item: Int, level: Level? = none) -> Int? {
     }
   }
 
-  if @has_item(item) { @stops.step(item, -1, level) } else { none }
+  if @has_item(item) { @mapping.stops.step(item, -1, level) } else { none }
 }
 
 // Starts following a finger that has touched the rail. Pass each later touch event to `move_to`.
 pub fn Rail.start_drag(self, position: Int, control: FineControl = FineControl {}) -> Drag {
-  claim result.item() == @item_at(position)
-    and drag.follows(result, @track, @stops, position, control)
+  claim result.item() == @item_at(position) and drag.follows(result, @mapping, position, control)
 
-  drag.start(@track, @stops, position, control)
+  drag.start(@mapping, position, control)
 }
 
 // The rest of this file states the rules, and is only used by proofs.
@@ -226,9 +226,7 @@ pub spec fn Rail.leads_where_marks_say(self) -> Bool {
   }
 }
 
-pub spec fn Rail.unsnapped_item_at(self, position: Int) -> Int {
-  @track.unsnapped_item_at(position)
-}
+pub spec fn Rail.unsnapped_item_at(self, position: Int) -> Int { @mapping.track.item_at(position) }
 
 // With a level, a touch short of the last pixel goes back to the nearest of its stops.
 // No other touch is changed.
@@ -262,7 +260,7 @@ pub proof fn moving_down_never_moves_backward(rail: Rail, upper: Int, lower: Int
   require upper <= lower
   claim rail.item_at(upper) <= rail.item_at(lower)
 
-  track.never_runs_backward(rail.track, upper, lower)
+  mapping.never_runs_backward(rail.mapping, upper, lower)
 }
 
 // Past the end of the rail, that takes a last pixel that leads to the last item.

@@ -1,8 +1,9 @@
 // Follows a finger. On the rail, the list goes to where the finger points. Away from it, the list
 // moves by how far the finger has, and the farther away, the more slowly. In between, there
 // may be a zone where it goes section by section.
-import ./stops { Level, Stops }
-import ./track { Band, Track, never_runs_backward }
+import ./mapping { Mapping, never_runs_backward }
+import ./stops { Level }
+import ./track { Band }
 import ./units { Extent, Length }
 
 // Distances are measured sideways from the rail.
@@ -30,29 +31,28 @@ fn FineControl.is_in_zone(self, distance: Int) -> Bool {
 // as long as the longest rail still has a speed above 0.
 const steps_per_item: i128 = 1 << 40
 
-// It keeps its own copy of the track and the stops, so that it can be stored between touch events.
+// It holds a mapping, and doesn't borrow the rail's, so that it can be stored between touch events.
+// That copies the track and a short list's stops. A long list's stops are shared with the rail.
 pub type Drag {
-  track: Track,
-  stops: Stops,
+  mapping: Mapping,
   control: FineControl,
   position: Int,
   step: i128,
   // The travel in the section zone that hasn't yet paid for a stop. Down is positive.
   tally: Int = 0,
 }
-  claim @track.is_complete() and 0 <= @step < steps_per_item * @track.item_count
-  claim @stops.item_count == @track.item_count and @tally.abs() < @control.section_travel
+  claim 0 <= @step < steps_per_item * @mapping.track.item_count
+  claim @tally.abs() < @control.section_travel
 
-pub fn start(take track: Track, take stops: Stops, position: Int, control: FineControl) -> Drag {
-  proved require track.is_complete() and stops.item_count == track.item_count
-  claim result.item() == track.item_at(position)
+pub fn start(take mapping: Mapping, position: Int, control: FineControl) -> Drag {
+  claim result.item() == mapping.item_at(position)
 
-  Drag { step: middle_step(track.item_at(position)), track, stops, control, position }
+  Drag { step: middle_step(mapping.item_at(position)), mapping, control, position }
 }
 
 // The item that the list should show.
 pub fn Drag.item(self) -> Int {
-  claim 0 <= result < @track.item_count
+  claim 0 <= result < @mapping.track.item_count
 
   Int(@step / steps_per_item)
 }
@@ -61,14 +61,14 @@ pub fn Drag.item(self) -> Int {
 // the item that the list should show.
 pub fn Drag.move_to(edit self, position: Int, distance: Int) -> Int {
   claim result == @item() and @position == position
-  claim identical(@track, old @track) and identical(@stops, old @stops) and @control == old @control
+  claim identical(@mapping, old @mapping) and @control == old @control
   claim if position >= old @position { result >= (old self).item() }
   claim if position <= old @position { result <= (old self).item() }
 
   // A finger that has stayed on the rail gets just what a touch there would.
   claim if -@control.near <= distance <= @control.near
-      and (old self).item() == @track.item_at(old @position) {
-    result == @track.item_at(position)
+      and (old self).item() == @mapping.item_at(old @position) {
+    result == @mapping.item_at(position)
   }
 
   // At the finest, no item is skipped.
@@ -86,7 +86,7 @@ pub fn Drag.move_to(edit self, position: Int, distance: Int) -> Int {
   // Off the rail and past the zone, a drag never sticks before the end of the list, however slow it
   // is.
   claim if distance.abs() > max(@control.near, @control.section_reach) {
-    (position <= old @position or @step > old @step or result == @track.item_count - 1)
+    (position <= old @position or @step > old @step or result == @mapping.track.item_count - 1)
       and (position >= old @position or @step < old @step or result == 0)
   }
 
@@ -110,8 +110,8 @@ pub fn Drag.move_to(edit self, position: Int, distance: Int) -> Int {
   } else if beyond_near <= 0 {
     // After being off the rail, the finger may have to catch up with the list before it moves it
     // again.
-    target = @track.item_at(position)
-    proof never_runs_backward(@track, min(@position, position), max(@position, position))
+    target = @mapping.item_at(position)
+    proof never_runs_backward(@mapping, min(@position, position), max(@position, position))
     if (target - @item()).sign() == travel.sign() { @step = middle_step(target) }
   } else {
     @scrub(travel, beyond_near)
@@ -125,7 +125,7 @@ pub fn Drag.move_to(edit self, position: Int, distance: Int) -> Int {
 fn Drag.go_by_sections(edit self, travel: i128) {
   total = @tally + travel
   @tally = Int(total % @control.section_travel)
-  if @stops.step(@item(), total / @control.section_travel, @control.level) is some(stop) {
+  if @mapping.stops.step(@item(), total / @control.section_travel, @control.level) is some(stop) {
     @step = middle_step(stop)
   }
 }
@@ -151,7 +151,7 @@ fn Drag.scrub(edit self, travel: i128, beyond_near: i128) {
     invariant pixels_left == travel.abs() or @step != old @step
     invariant if travel > 0 { @step >= old @step } else { @step <= old @step }
 
-    band = @track.whole_band_of(@item())
+    band = @mapping.track.whole_band_of(@item())
     exit = if travel > 0 { @step_below(band) } else { step_above(band) }
     if exit == @step { return }  // That's an end of the list.
 
@@ -168,7 +168,7 @@ fn Drag.scrub(edit self, travel: i128, beyond_near: i128) {
 }
 
 fn Drag.step_below(self, band: Band) -> i128 {
-  min(steps_per_item * band.end_item(), steps_per_item * @track.item_count - 1)
+  min(steps_per_item * band.end_item(), steps_per_item * @mapping.track.item_count - 1)
 }
 
 fn step_above(band: Band) -> i128 { max(steps_per_item * band.first_item - 1, 0) }
@@ -211,26 +211,20 @@ fn halvings_between(fastest: i128, slowest: i128) -> Int {
 spec fn FineControl.finest_limit(self) -> Int { steps_per_item / @item_travel }
 
 spec fn Drag.is_at_end(self, travel: Int) -> Bool {
-  @step == if travel > 0 { steps_per_item * @track.item_count - 1 } else { 0 }
+  @step == if travel > 0 { steps_per_item * @mapping.track.item_count - 1 } else { 0 }
 }
 
 spec fn Drag.has_stepped(self, before: Drag, steps: Int) -> Bool {
-  if @stops.has_beyond(before.item(), steps, @control.level) {
-    @stops.lead_to(@item(), before.item(), steps, @control.level) and @step == middle_step(@item())
+  if @mapping.stops.has_beyond(before.item(), steps, @control.level) {
+    @mapping.stops.lead_to(@item(), before.item(), steps, @control.level)
+      and @step == middle_step(@item())
   } else {
     @step == before.step
   }
 }
 
-pub spec fn follows(
-  drag: Drag,
-  track: Track,
-  stops: Stops,
-  position: Int,
-  control: FineControl,
-) -> Bool {
-  identical(drag.track, track)
-    and identical(drag.stops, stops)
+pub spec fn follows(drag: Drag, mapping: Mapping, position: Int, control: FineControl) -> Bool {
+  identical(drag.mapping, mapping)
     and drag.tally == 0
     and drag.position == position
     and drag.control == control

@@ -1,4 +1,5 @@
-// Steps from one section's first item to another's. It knows nothing of names or marks.
+// Finds the items that sections begin on, for a step to go to or a touch to snap to. It knows
+// nothing of names, marks or positions.
 
 // Majors are level 1, their children level 2, and so on.
 pub type Level = Int where it >= 1
@@ -59,14 +60,6 @@ pub fn Stops.new(take stops: List<Stop>, item_count: Size) -> Stops {
   }
 
   Stops { stored, item_count, all: proof_only(stops) }
-}
-
-// Leaves out the stops that are deeper than the level.
-pub fn Stops.down_to(level: Level, stops: [Stop], item_count: Size) -> Stops {
-  proved require every stop in stops { stop.item < item_count }
-  claim every item: Int { result.has(item, none) == has_stop(stops, item, level) }
-
-  Stops.new(stops.filter(stop => stop.level <= level), item_count)
 }
 
 // Returns a list for each level, of the stops that no outer level has.
@@ -136,17 +129,17 @@ pub fn Stops.step(self, item: Int, steps: i128, level: Level?) -> Int? {
   none
 }
 
-// Returns the nearest stop of any level at or before an item, or none if there's no such stop.
-pub fn Stops.at_or_before(self, item: Int) -> Int? {
+// Returns the level's nearest stop at or before an item, or none if there's no such stop.
+pub fn Stops.at_or_before(self, item: Int, level: Level) -> Int? {
   require item < Int.max_value()
   claim never panics
   claim terminates
-  claim if result is some(stop) { 0 <= stop <= item and @has(stop, none) }
+  claim if result is some(stop) { 0 <= stop <= item and @has(stop, level) }
   claim every other: Int {
-    if other <= item and @has(other, none) { result is some(stop) and stop >= other }
+    if other <= item and @has(other, level) { result is some(stop) and stop >= other }
   }
 
-  depth = @layers().size
+  depth = min(level, @layers().size)
   passed = @count_before(item + 1, depth)
   if passed > 0 { @nth(passed - 1, depth) } else { none }
 }

@@ -28,8 +28,16 @@ test "any number of steps goes as far as that many single ones" (
 
 test "the stop at or before an item is the nearest, whatever its level" (levels: List<Deep>) {
   stops = stops_of(levels)
-  expect stops.at_or_before(-1) is none
-  for item in 0..2 * levels.size { expect stops.at_or_before(item) == item - item % 2 }
+  expect stops.at_or_before(-1, 12) is none
+  for item in 0..2 * levels.size { expect stops.at_or_before(item, 12) == item - item % 2 }
+}
+
+test "at an outer level, it's the nearest that's no deeper" (levels: List<Deep>, level: Deep) {
+  stops = stops_of(levels)
+  for item in 0..2 * levels.size {
+    nearest = levels[..item / 2 + 1].find_last_where(own => own <= level)
+    expect stops.at_or_before(item, level) == nearest.map(at => 2 * at)
+  }
 }
 
 test "a thousand levels take few layers to count, and few copies of each stop" {

@@ -1,5 +1,4 @@
-// Maps positions on the rail to items of the list. It knows nothing of sections or labels.
-import ./stops { Stops }
+// Spreads the items of the list along the rail. It knows nothing of sections, labels or snapping.
 import ./units { Extent, Length }
 
 // A stretch of the rail, and the items that it leads to. Its first `hold` pixels, where a label is
@@ -36,7 +35,6 @@ pub type Track {
   pub readonly bands: List<Band>,
   pub readonly length: Length,
   pub readonly item_count: Size,
-  pub readonly snap_stops: Stops?,  // What a touch goes back to, if the track snaps.
 }
   claim @length == (if @bands.last() is some(band) { band.end() } else { 0 })
   claim @item_count == (if @bands.last() is some(band) { band.end_item() } else { 0 })
@@ -49,11 +47,8 @@ pub type Track {
       @bands[j].end() <= band.start and @bands[j].end_item() <= band.first_item
     }
   }
-  claim if @snap_stops is some(stops) { stops.has(0, none) }
 
-pub fn Track.new() -> Track {
-  Track { bands: [], length: 0, item_count: 0, snap_stops: none }
-}
+pub fn Track.new() -> Track { Track { bands: [], length: 0, item_count: 0 } }
 
 // Adds a band below the others, for the next `item_count` items of the list.
 pub fn Track.push(edit self, length: Extent, hold: Length, item_count: Size) {
@@ -67,39 +62,13 @@ pub fn Track.push(edit self, length: Extent, hold: Length, item_count: Size) {
   @item_count += item_count
 }
 
-pub fn Track.snap_to(edit self, take stops: Stops?) {
-  proved require if stops is some(given) { given.has(0, none) }
-
-  @snap_stops = stops
-}
-
 // Whether every band leads to an item. A band with no items of its own, such as that of a year's
 // label, leads to the first item below it.
 pub spec fn Track.is_complete(self) -> Bool { @bands.last() is some(band) and band.item_count > 0 }
 
-// Returns the item that a touch leads to. The last pixel doesn't snap, so that it still reaches the
-// end of the list.
-pub fn Track.item_at(self, position: Int) -> Int {
-  proved require @is_complete()
-  claim 0 <= result <= @unsnapped_item_at(position)
-  claim if position < @length - 1 and @snap_stops is some(stops) {
-    stops.has(result, none)
-      and every other in result + 1..=@unsnapped_item_at(position) { not stops.has(other, none) }
-  } else {
-    result == @unsnapped_item_at(position)
-  }
-
-  item = @unsnapped_item_at(position)
-  if position < @length - 1 and @snap_stops is some(stops) {
-    return stops.at_or_before(item) else panic("the list's first item is a stop")
-  }
-
-  item
-}
-
 // A finger can slide off either end of the rail, which leads to that end of the list. If the rail
 // has only one pixel, that leads to the first item.
-pub fn Track.unsnapped_item_at(self, position: Int) -> Int {
+pub fn Track.item_at(self, position: Int) -> Int {
   proved require @is_complete()
   claim 0 <= result < @item_count
   claim if position <= 0 { result == 0 }
@@ -118,54 +87,7 @@ pub fn Track.unsnapped_item_at(self, position: Int) -> Int {
 
 pub proof fn never_runs_backward(track: Track, upper: Int, lower: Int) {
   require track.is_complete(), upper <= lower
-  claim track.unsnapped_item_at(upper) <= track.unsnapped_item_at(lower)
   claim track.item_at(upper) <= track.item_at(lower)
-}
-
-// Returns the first position on the rail that leads to the item. Where there are more items than
-// pixels, most have no such position, and share that of the nearest item before them that has one.
-pub fn Track.position_of(self, item: Int) -> Int {
-  proved require @is_complete() and 0 <= item < @item_count
-  claim 0 <= result < @length and @item_at(result) <= item
-  claim every other in 0..result { @item_at(other) < @item_at(result) }
-  claim every other in 0..@length {
-    if @item_at(other) <= item { @item_at(other) <= @item_at(result) }
-  }
-
-  last = @first_position_past(item) - 1
-  nearest = @item_at(last)
-  prove every other in 0..last { @item_at(other) <= nearest } by {
-    never_runs_backward(self, other, last)
-  }
-
-  @first_position_past(nearest - 1)
-}
-
-// Returns the first position that leads beyond the item, or `length` if none on the rail does.
-// Searching `item_at` itself keeps the two mappings from rounding differently.
-fn Track.first_position_past(self, item: Int) -> Int {
-  proved require @is_complete()
-  claim 0 <= result <= @length
-  claim every position in 0..@length { (@item_at(position) > item) == (position >= result) }
-
-  var low = 0, high = @length
-  while low < high {
-    invariant low == 0 or @item_at(low - 1) <= item
-    invariant high == @length or @item_at(high) > item
-
-    middle = (low + high) / 2
-    if @item_at(middle) > item { high = middle } else { low = middle + 1 }
-  }
-
-  prove every position in 0..low { @item_at(position) <= item } by {
-    never_runs_backward(self, position, low - 1)
-  }
-
-  prove every position in low..@length { @item_at(position) > item } by {
-    never_runs_backward(self, low, position)
-  }
-
-  low
 }
 
 // Returns the band that has the item, joined to the bands above it that have no items of their own.

@@ -1,8 +1,8 @@
 type Small = Int where 0 <= it <= 12
-data Shape { hold: Small, rest: Small, item_count: u8 }
+pub data Shape { hold: Small, rest: Small, item_count: u8 }
 
 // The last band is there because a track has to end with an item.
-fn track_of(shapes: [Shape]) -> Track {
+pub fn track_of(shapes: [Shape]) -> Track {
   var track = Track.new()
   for shape in shapes {
     track.push(max(shape.hold + shape.rest, 1), shape.hold, shape.item_count)
@@ -42,22 +42,4 @@ test "the longest rail and list don't overflow" {
 test "items never run backward" (shapes: List<Shape>) {
   track = track_of(shapes)
   expect List.filled_by(track.length + 3, at => track.item_at(at - 1)).is_sorted()
-}
-
-test "an item between two pixels stays in its own band" {
-  var track = Track.new()
-  track.push(6, 2, 100)
-  track.push(4, 0, 2)
-  expect [0, 24, 25, 99, 100, 101].map(item => track.position_of(item)) == [0, 0, 3, 5, 6, 8]
-}
-
-test "an item's position is the one that a scan finds" (shapes: List<Shape>, pick: u16) {
-  track = track_of(shapes)
-  item = Int(pick) % track.item_count
-  var best = 0
-  for position in 0..track.length {
-    if track.item_at(best) < track.item_at(position) <= item { best = position }
-  }
-
-  expect track.position_of(item) == best
 }
