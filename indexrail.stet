@@ -7,7 +7,7 @@
 pub module
 
 import ./src/drag
-import ./src/layout { Layout, are_true_to, label_every_major, stand_for }
+import ./src/layout { Layout, are_true_to, go_no_deeper, label_every_major, stand_for }
 import ./src/mapping { Mapping }
 import ./src/outline {
   Outline, are_holders, begins_section, first_item_begins_major, has_items_at, section_begins,
@@ -15,7 +15,7 @@ import ./src/outline {
 import ./src/section { count_items, items_before, items_in }
 import ./src/slots { room_for_labels }
 import ./src/spacing
-import ./src/stops { Stops, is_within }
+import ./src/stops { Stops }
 import ./src/units
 
 pub type Length = units.Length
@@ -66,9 +66,7 @@ pub fn lay_out(sections: [Section], length: Length, style: Style = Style {}) -> 
   }
 
   claim if succeeds and result is some(rail) { rail.snaps_to(style.snap_level) }
-  claim if succeeds and result is some(rail) {
-    every mark in rail.marks { is_within(mark.path.size, style.snap_level) }
-  }
+  claim if succeeds and result is some(rail) { go_no_deeper(rail.marks, style.snap_level) }
 
   // A rail with no marks would keep all of those rules, so these say what has to be shown.
   claim if succeeds and result is some(rail) and style.dot_size + style.gap <= length {
@@ -249,11 +247,10 @@ pub spec fn Rail.has_label_at(self, position: Int) -> Bool {
   }
 }
 
+// So snapping never takes a touch away from its mark.
 proof fn marks_are_on_stops(rail: Rail, level: Level?) {
-  require are_true_to(rail.marks, rail.sections())
-  claim every mark in rail.marks {
-    if is_within(mark.path.size, level) { rail.is_stop(mark.first_item, level) }
-  }
+  require are_true_to(rail.marks, rail.sections()) and go_no_deeper(rail.marks, level)
+  claim every mark in rail.marks { rail.is_stop(mark.first_item, level) }
 }
 
 pub proof fn moving_down_never_moves_backward(rail: Rail, upper: Int, lower: Int) {

@@ -2,7 +2,7 @@
 import ./outline { has_items_at }
 import ./section { Section, children_at, items_before, items_in, section_at }
 import ./slots { Plan, Style, covers, plan_group, room_for_labels }
-import ./stops { is_within }
+import ./stops { Level, is_within }
 import ./track { Band, Track }
 import ./units { Extent, Length }
 
@@ -37,7 +37,7 @@ pub fn Layout.new(sections: [Section], item_count: Size, length: Extent, style: 
     result.is_aligned()
   }
 
-  claim are_true_to(result.marks, sections)
+  claim are_true_to(result.marks, sections) and go_no_deeper(result.marks, style.snap_level)
   claim if style.dot_size + style.gap <= length { stand_for(result.marks, 1, 0, item_count) }
   claim if room_for_labels(sections, style) <= length { label_every_major(result.marks, sections) }
 
@@ -54,11 +54,11 @@ pub fn Layout.new(sections: [Section], item_count: Size, length: Extent, style: 
 fn Layout.add_group(edit self, siblings: [Section], parent: [Size], plan: Plan) {
   proved require @is_aligned()
   proved require plan.fills(plan.lengths.sum(), @style) and covers(plan.slots, siblings, @style)
-  proved require are_true_to(@marks, @sections) and (parent.is_empty() or has_label(@marks, parent))
+  proved require @has_right_marks() and (parent.is_empty() or has_label(@marks, parent))
   proved require identical(siblings, children_at(@sections, parent))
   proved require @track.item_count == items_before(@sections, parent)
   proved require is_within(parent.size + 1, @style.snap_level)
-  claim are_true_to(@marks, @sections)
+  claim @has_right_marks()
   claim @is_aligned() and @has_grown(old self, plan.lengths.sum(), items_in(siblings))
   claim stand_for(@marks, parent.size + 1, old @track.item_count, @track.item_count)
   claim every slot in plan.slots {
@@ -67,7 +67,7 @@ fn Layout.add_group(edit self, siblings: [Section], parent: [Size], plan: Plan) 
 
   for at, slot in plan.slots {
     invariant @is_aligned() and (at == 0 or @track.is_complete())
-    invariant are_true_to(@marks, @sections) and @extends(old self)
+    invariant @has_right_marks() and @extends(old self)
     invariant @track.length == old @track.length + plan.lengths[..at].sum()
     invariant @track.item_count
       == old @track.item_count + plan.slots[..at].sum(each => each.item_count)
@@ -87,7 +87,7 @@ fn Layout.add_section(edit self, section: Section, path: [Size], length: Extent)
     and section.item_count > 0
     and length >= section.label_size + @style.gap
   proved require @is_ready_for(path) and identical(section_at(@sections, path), some(section))
-  claim are_true_to(@marks, @sections)
+  claim @has_right_marks()
   claim @is_aligned() and @has_grown(old self, length, section.item_count)
   claim has_label(@marks, path)
     and stand_for(@marks, path.size, old @track.item_count, @track.item_count)
@@ -117,7 +117,7 @@ fn Layout.add_section(edit self, section: Section, path: [Size], length: Extent)
 fn Layout.add_dot(edit self, item_count: Size, path: [Size], length: Extent) {
   proved require @is_aligned() and item_count > 0 and length >= @style.dot_size + @style.gap
   proved require @is_ready_for(path) and has_items_at(@sections, path)
-  claim are_true_to(@marks, @sections)
+  claim @has_right_marks()
   claim @is_aligned() and @has_grown(old self, length, item_count)
   claim stand_for(@marks, path.size, old @track.item_count, @track.item_count)
 
@@ -137,15 +137,14 @@ fn Layout.add_dot(edit self, item_count: Size, path: [Size], length: Extent) {
 
 pub spec fn Layout.is_aligned(self) -> Bool {
   @marks.size == @track.bands.size
-    and every at, mark in @marks { lies_in(mark, @track.bands[at], @style) }
+    and every at, mark in @marks { lies_in(mark, @track.bands[at], @style.gap) }
 }
 
-spec fn lies_in(mark: Mark, band: Band, style: Style) -> Bool {
+spec fn lies_in(mark: Mark, band: Band, gap: Int) -> Bool {
   band.start <= mark.start
-    and mark.end() + style.gap <= band.end()
+    and mark.end() + gap <= band.end()
     and mark.first_item == band.first_item
     and mark.item_count >= band.item_count
-    and is_within(mark.path.size, style.snap_level)
     and match mark.kind {
       :label(_) => mark.start == band.start and mark.size == band.hold
       :dot => band.hold == 0 and mark.item_count == band.item_count and mark.item_count > 0
@@ -168,10 +167,19 @@ spec fn Layout.extends(self, before: Layout) -> Bool {
 
 // Whether the next mark can be for the section at `path`.
 spec fn Layout.is_ready_for(self, path: [Size]) -> Bool {
-  are_true_to(@marks, @sections)
+  @has_right_marks()
     and shows_parent(@marks, path)
     and is_within(path.size, @style.snap_level)
     and @track.item_count == items_before(@sections, path)
+}
+
+spec fn Layout.has_right_marks(self) -> Bool {
+  are_true_to(@marks, @sections) and go_no_deeper(@marks, @style.snap_level)
+}
+
+// No mark is deeper than the level, if there is one.
+pub spec fn go_no_deeper(marks: [Mark], level: Level?) -> Bool {
+  every mark in marks { is_within(mark.path.size, level) }
 }
 
 // Each mark begins where its section does in the list, and is shown along with its parent's label.
