@@ -14,10 +14,10 @@ pub data FineControl {
   far: Length = 240,
   // At the finest, a finger has to travel at least this far for each item.
   item_travel: Extent = 8,
-  // Beyond `near` and up to this distance is the section zone, where the list moves from stop to
+  // Beyond `near` and up to this distance is the section zone, where the list steps from stop to
   // stop.
   section_reach: Length = 0,
-  // In that zone, a finger has to travel this far for each stop.
+  // In that zone, a finger has to travel this far for each step.
   section_travel: Extent = 12,
   // The level whose stops those are. With none, every section counts.
   level: Level? = none,
@@ -27,9 +27,9 @@ fn FineControl.is_in_zone(self, distance: Int) -> Bool {
   @near < i128(distance).abs() <= @section_reach
 }
 
-// Slow moves add up, because items are divided into steps. There are enough that one item in a band
-// as long as the longest rail still has a speed above 0.
-const steps_per_item: i128 = 1 << 40
+// A tick is a tiny part of an item, so that slow moves add up. There are enough that one item in a
+// band as long as the longest rail still has a speed above 0.
+const ticks_per_item: i128 = 1 << 40
 
 // It holds a mapping, and doesn't borrow the rail's, so that it can be stored between touch events.
 // That copies the track and a short list's stops. A long list's stops are shared with the rail.
@@ -37,24 +37,25 @@ pub type Drag {
   mapping: Mapping,
   control: FineControl,
   position: Int,
-  step: i128,
-  // The travel in the section zone that hasn't yet paid for a stop. Down is positive.
+  // Where the list is, in ticks from its beginning.
+  tick: i128,
+  // The travel in the section zone that hasn't yet paid for a step. Down is positive.
   tally: Int = 0,
 }
-  claim 0 <= @step < steps_per_item * @mapping.track.item_count
+  claim 0 <= @tick < ticks_per_item * @mapping.track.item_count
   claim @tally.abs() < @control.section_travel
 
 pub fn start(take mapping: Mapping, position: Int, control: FineControl) -> Drag {
   claim result.item() == mapping.item_at(position)
 
-  Drag { step: middle_step(mapping.item_at(position)), mapping, control, position }
+  Drag { tick: middle_tick(mapping.item_at(position)), mapping, control, position }
 }
 
 // The item that the list should show.
 pub fn Drag.item(self) -> Int {
   claim 0 <= result < @mapping.track.item_count
 
-  Int(@step / steps_per_item)
+  Int(@tick / ticks_per_item)
 }
 
 // Moves the finger to `position` along the rail, at `distance` to either side of it, and returns
@@ -86,8 +87,8 @@ pub fn Drag.move_to(edit self, position: Int, distance: Int) -> Int {
   // Off the rail and past the zone, a drag never sticks before the end of the list, however slow it
   // is.
   claim if distance.abs() > max(@control.near, @control.section_reach) {
-    (position <= old @position or @step > old @step or result == @mapping.track.item_count - 1)
-      and (position >= old @position or @step < old @step or result == 0)
+    (position <= old @position or @tick > old @tick or result == @mapping.track.item_count - 1)
+      and (position >= old @position or @tick < old @tick or result == 0)
   }
 
   // In the zone, each whole section travel in the tally is a step. With none to take, or no stop to
@@ -112,10 +113,10 @@ pub fn Drag.move_to(edit self, position: Int, distance: Int) -> Int {
     // again.
     target = @mapping.item_at(position)
     proof never_runs_backward(@mapping, min(@position, position), max(@position, position))
-    if (target - @item()).sign() == travel.sign() { @step = middle_step(target) }
+    if (target - @item()).sign() == travel.sign() { @tick = middle_tick(target) }
   } else {
     @scrub(travel, beyond_near)
-    proof slow_steps_pass_few_items(old @step, @step, travel.abs(), @control)
+    proof slow_ticks_pass_few_items(old @tick, @tick, travel.abs(), @control)
   }
 
   @position = position
@@ -126,7 +127,7 @@ fn Drag.go_by_sections(edit self, travel: i128) {
   total = @tally + travel
   @tally = Int(total % @control.section_travel)
   if @mapping.stops.step(@item(), total / @control.section_travel, @control.level) is some(stop) {
-    @step = middle_step(stop)
+    @tick = middle_tick(stop)
   }
 }
 
@@ -134,57 +135,57 @@ fn Drag.go_by_sections(edit self, travel: i128) {
 // of a huge section could skip all of a small one.
 fn Drag.scrub(edit self, travel: i128, beyond_near: i128) {
   require beyond_near > 0
-  claim if travel >= 0 { @step >= old @step }
-  claim if travel <= 0 { @step <= old @step }
-  claim if travel != 0 and @step == old @step { @is_at_end(travel) }
+  claim if travel >= 0 { @tick >= old @tick }
+  claim if travel <= 0 { @tick <= old @tick }
+  claim if travel != 0 and @tick == old @tick { @is_at_end(travel) }
   claim if beyond_near >= @control.far - @control.near {
-    (@step - old @step).abs() <= travel.abs() * @control.finest_limit()
+    (@tick - old @tick).abs() <= travel.abs() * @control.finest_limit()
   }
 
   var pixels_left = travel.abs()
   while pixels_left > 0 {
     invariant pixels_left >= 0
     invariant if beyond_near >= @control.far - @control.near {
-      (@step - old @step).abs() <= (travel.abs() - pixels_left) * @control.finest_limit()
+      (@tick - old @tick).abs() <= (travel.abs() - pixels_left) * @control.finest_limit()
     }
 
-    invariant pixels_left == travel.abs() or @step != old @step
-    invariant if travel > 0 { @step >= old @step } else { @step <= old @step }
+    invariant pixels_left == travel.abs() or @tick != old @tick
+    invariant if travel > 0 { @tick >= old @tick } else { @tick <= old @tick }
 
     band = @mapping.track.whole_band_of(@item())
-    exit = if travel > 0 { @step_below(band) } else { step_above(band) }
-    if exit == @step { return }  // That's an end of the list.
+    exit = if travel > 0 { @tick_below(band) } else { tick_above(band) }
+    if exit == @tick { return }  // That's an end of the list.
 
     speed = @control.speed(band, beyond_near)
-    pixels_to_exit = ((exit - @step).abs() + speed - 1) / speed
+    pixels_to_exit = ((exit - @tick).abs() + speed - 1) / speed
     if pixels_left < pixels_to_exit {
-      @step += travel.sign() * pixels_left * speed
+      @tick += travel.sign() * pixels_left * speed
       return
     }
 
-    @step = exit
+    @tick = exit
     pixels_left -= pixels_to_exit
   }
 }
 
-fn Drag.step_below(self, band: Band) -> i128 {
-  min(steps_per_item * band.end_item(), steps_per_item * @mapping.track.item_count - 1)
+fn Drag.tick_below(self, band: Band) -> i128 {
+  min(ticks_per_item * band.end_item(), ticks_per_item * @mapping.track.item_count - 1)
 }
 
-fn step_above(band: Band) -> i128 { max(steps_per_item * band.first_item - 1, 0) }
+fn tick_above(band: Band) -> i128 { max(ticks_per_item * band.first_item - 1, 0) }
 
 // Starting in the middle of an item keeps a slight tremor from leaving it.
-fn middle_step(item: Int) -> i128 { steps_per_item * item + steps_per_item / 2 }
+fn middle_tick(item: Int) -> i128 { ticks_per_item * item + ticks_per_item / 2 }
 
-// Returns the steps that one pixel moves in a band. It halves at even intervals from `near` to
+// Returns the ticks that one pixel moves in a band. It halves at even intervals from `near` to
 // `far`, as many times as that band needs to get from its speed on the rail down to single items.
 fn FineControl.speed(self, band: Band, beyond_near: i128) -> i128 {
   require band.item_count > 0, beyond_near > 0
-  claim 0 < result <= steps_per_item * band.item_count / band.length / 2
+  claim 0 < result <= ticks_per_item * band.item_count / band.length / 2
   claim if beyond_near >= @far - @near { result <= @finest_limit() }
 
-  fastest = steps_per_item * band.item_count / band.length / 2
-  slowest = min(fastest, steps_per_item / @item_travel)
+  fastest = ticks_per_item * band.item_count / band.length / 2
+  slowest = min(fastest, ticks_per_item / @item_travel)
   if beyond_near >= @far - @near { return slowest }
 
   var speed = fastest
@@ -207,19 +208,19 @@ fn halvings_between(fastest: i128, slowest: i128) -> Int {
   halvings
 }
 
-// The most steps that one pixel may move at the finest.
-spec fn FineControl.finest_limit(self) -> Int { steps_per_item / @item_travel }
+// The most ticks that one pixel may move at the finest.
+spec fn FineControl.finest_limit(self) -> Int { ticks_per_item / @item_travel }
 
 spec fn Drag.is_at_end(self, travel: Int) -> Bool {
-  @step == if travel > 0 { steps_per_item * @mapping.track.item_count - 1 } else { 0 }
+  @tick == if travel > 0 { ticks_per_item * @mapping.track.item_count - 1 } else { 0 }
 }
 
 spec fn Drag.has_stepped(self, before: Drag, steps: Int) -> Bool {
   if @mapping.stops.has_beyond(before.item(), steps, @control.level) {
     @mapping.stops.lead_to(@item(), before.item(), steps, @control.level)
-      and @step == middle_step(@item())
+      and @tick == middle_tick(@item())
   } else {
-    @step == before.step
+    @tick == before.tick
   }
 }
 
@@ -230,14 +231,14 @@ pub spec fn follows(drag: Drag, mapping: Mapping, position: Int, control: FineCo
     and drag.control == control
 }
 
-proof fn slow_steps_pass_few_items(from: i128, to: i128, pixels: i128, control: FineControl) {
+proof fn slow_ticks_pass_few_items(from: i128, to: i128, pixels: i128, control: FineControl) {
   require from >= 0, to >= 0, pixels >= 0
 
-  spec passed_over = (to / steps_per_item - from / steps_per_item).abs() - 1
+  spec passed_over = (to / ticks_per_item - from / ticks_per_item).abs() - 1
   claim if (to - from).abs() <= pixels * control.finest_limit() {
     passed_over * control.item_travel < pixels
   }
 
-  prove passed_over * steps_per_item < (to - from).abs()
-  prove pixels * control.finest_limit() * control.item_travel <= pixels * steps_per_item
+  prove passed_over * ticks_per_item < (to - from).abs()
+  prove pixels * control.finest_limit() * control.item_travel <= pixels * ticks_per_item
 }
