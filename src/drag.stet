@@ -23,8 +23,19 @@ pub data FineControl {
   level: Level? = none,
 } where near < far and section_reach < far
 
-fn FineControl.is_in_zone(self, distance: Int) -> Bool {
-  @near < i128(distance).abs() <= @section_reach
+// How a move is followed depends on how far from the rail it ends. `scrubbing` has how far that is
+// beyond `near`.
+type Mode = on_rail | in_zone | scrubbing(i128)
+
+fn FineControl.mode_at(self, distance: Int) -> Mode {
+  away = i128(distance).abs()
+  if away <= @near {
+    :on_rail
+  } else if away <= @section_reach {
+    :in_zone
+  } else {
+    :scrubbing(away - @near)
+  }
 }
 
 // A tick is a tiny part of an item, so that slow moves add up. There are enough that one item in a
@@ -61,66 +72,66 @@ pub fn Drag.item(self) -> Int {
 // Moves the finger to `position` along the rail, at `distance` to either side of it, and returns
 // the item that the list should show.
 pub fn Drag.move_to(edit self, position: Int, distance: Int) -> Int {
+  spec away = distance.abs()
+  spec pixels_moved = position - old @position
+  spec items_moved = result - (old self).item()
+
   claim result == @item() and @position == position
   claim identical(@mapping, old @mapping) and @control == old @control
-  claim if position >= old @position { result >= (old self).item() }
-  claim if position <= old @position { result <= (old self).item() }
+  claim if pixels_moved >= 0 { items_moved >= 0 }
+  claim if pixels_moved <= 0 { items_moved <= 0 }
 
   // A finger that has stayed on the rail gets just what a touch there would.
-  claim if -@control.near <= distance <= @control.near
-      and (old self).item() == @mapping.item_at(old @position) {
+  claim if away <= @control.near and (old self).item() == @mapping.item_at(old @position) {
     result == @mapping.item_at(position)
-  }
-
-  // At the finest, no item is skipped.
-  claim if (distance >= @control.far or distance <= -@control.far)
-      and -1 <= position - old @position <= 1 {
-    -1 <= result - (old self).item() <= 1
-  }
-
-  // At the finest, each item that's passed over takes at least `item_travel`.
-  claim if distance >= @control.far or distance <= -@control.far {
-    ((result - (old self).item()).abs() - 1) * @control.item_travel
-      < (position - old @position).abs()
-  }
-
-  // Off the rail and past the zone, a drag never sticks before the end of the list, however slow it
-  // is.
-  claim if distance.abs() > max(@control.near, @control.section_reach) {
-    (position <= old @position or @tick > old @tick or result == @mapping.track.item_count - 1)
-      and (position >= old @position or @tick < old @tick or result == 0)
   }
 
   // In the zone, each whole section travel in the tally is a step. With none to take, or no stop to
   // go to, the list holds still.
-  spec total = old @tally + position - old @position
-  claim if @control.near < distance.abs() <= @control.section_reach {
+  spec total = old @tally + pixels_moved
+  claim if @control.near < away <= @control.section_reach {
     @tally == total % @control.section_travel
       and @has_stepped(old self, total / @control.section_travel)
   } else {
     @tally == 0
   }
 
-  travel = i128(position) - @position
-  beyond_near = i128(distance).abs() - @control.near
-  is_in_zone = @control.is_in_zone(distance)
-  if not is_in_zone { @tally = 0 }
+  // Off the rail and past the zone, a drag never sticks before the end of the list, however slow it
+  // is.
+  claim if away > max(@control.near, @control.section_reach) {
+    (pixels_moved <= 0 or @tick > old @tick or result == @mapping.track.item_count - 1)
+      and (pixels_moved >= 0 or @tick < old @tick or result == 0)
+  }
 
-  if is_in_zone {
-    @go_by_sections(travel)
-  } else if beyond_near <= 0 {
-    // After being off the rail, the finger may have to catch up with the list before it moves it
-    // again.
-    target = @mapping.item_at(position)
-    proof never_runs_backward(@mapping, min(@position, position), max(@position, position))
-    if (target - @item()).sign() == travel.sign() { @tick = middle_tick(target) }
-  } else {
-    @scrub(travel, beyond_near)
-    proof slow_ticks_pass_few_items(old @tick, @tick, travel.abs(), @control)
+  // At the finest, each item that's passed over takes at least `item_travel`, so a move of one
+  // pixel skips none.
+  claim if away >= @control.far {
+    (items_moved.abs() - 1) * @control.item_travel < pixels_moved.abs()
+  }
+
+  travel = i128(position) - @position
+  match @control.mode_at(distance) {
+    :on_rail => {
+      @tally = 0
+      @go_to_touch(position, travel)
+    }
+    :in_zone => @go_by_sections(travel)
+    :scrubbing(beyond_near) => {
+      @tally = 0
+      @scrub(travel, beyond_near)
+      proof slow_ticks_pass_few_items(old @tick, @tick, travel.abs(), @control)
+    }
   }
 
   @position = position
   @item()
+}
+
+// After being off the rail, the finger may have to catch up with the list before it moves it again.
+fn Drag.go_to_touch(edit self, position: Int, travel: i128) {
+  target = @mapping.item_at(position)
+  proof never_runs_backward(@mapping, min(@position, position), max(@position, position))
+  if (target - @item()).sign() == travel.sign() { @tick = middle_tick(target) }
 }
 
 fn Drag.go_by_sections(edit self, travel: i128) {
