@@ -12,7 +12,7 @@ import ./src/mapping { Mapping }
 import ./src/outline {
   Outline, are_holders, begins_section, first_item_begins_major, has_items_at, section_begins,
 }
-import ./src/section { count_items, items_before, items_in }
+import ./src/section { count_items, items_in }
 import ./src/slots { room_for_labels }
 import ./src/spacing
 import ./src/stops { Stops }

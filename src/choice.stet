@@ -31,11 +31,12 @@ pub fn choose_labels(
   weight = candidates.sum(each => each.weight)
   has_large = rank is :minor
     and candidates.any(each => fits_in_share(each.label_room, each.weight, room, weight))
-  group = Group { candidates, room, dot_room, rank, weight, has_large }
-  if group.all_labels_fit() { List.filled(candidates.size, true) } else { group.thin_out() }
+  chooser = Chooser { candidates, room, dot_room, rank, weight, has_large }
+  if chooser.all_labels_fit() { List.filled(candidates.size, true) } else { chooser.thin_out() }
 }
 
-type Group {
+// What stays the same while the labels of one group are chosen.
+type Chooser {
   candidates: [Candidate],
   room: Length,
   dot_room: Size,
@@ -57,7 +58,7 @@ type Stretch { spare_room: Int, within: Size? }
 
 type Selection { is_labeled: List<Bool>, spare_room: Int, stretches: List<Stretch> = [] }
 
-fn Group.all_labels_fit(self) -> Bool {
+fn Chooser.all_labels_fit(self) -> Bool {
   claim if result { @candidates.sum(each => each.label_room) <= @room } by {
     shares_fit(@candidates, @room, @weight)
   }
@@ -68,12 +69,12 @@ fn Group.all_labels_fit(self) -> Bool {
   }
 }
 
-fn Group.is_large(self, candidate: Candidate) -> Bool {
+fn Chooser.is_large(self, candidate: Candidate) -> Bool {
   fits_in_share(candidate.label_room, candidate.weight, @room, @weight)
 }
 
 // Starts with one dot for everything, and keeps splitting the heaviest run with a label.
-fn Group.thin_out(self) -> List<Bool> {
+fn Chooser.thin_out(self) -> List<Bool> {
   proved require not @candidates.is_empty()
   claim result.size == @candidates.size
   claim if result.has(true) {
@@ -102,7 +103,7 @@ fn Group.thin_out(self) -> List<Bool> {
 }
 
 // Returns the runs that had no room for a label when their turn came.
-fn Group.split_runs(self, edit selection: Selection, take runs: List<Run>) -> List<Run> {
+fn Chooser.split_runs(self, edit selection: Selection, take runs: List<Run>) -> List<Run> {
   proved require @is_paid_for(selection) and are_omitted_runs(runs, selection.is_labeled)
   claim @is_paid_for(selection) and are_omitted_runs(result, selection.is_labeled)
 
@@ -133,7 +134,7 @@ fn Group.split_runs(self, edit selection: Selection, take runs: List<Run>) -> Li
 }
 
 // The first and last labels show the range of the list. Returns the run that's left.
-fn Group.label_ends(self, edit selection: Selection) -> Run {
+fn Chooser.label_ends(self, edit selection: Selection) -> Run {
   proved require @is_paid_for(selection) and not selection.is_labeled.has(true)
   proved require not @candidates.is_empty()
   claim @is_paid_for(selection) and result.is_between_labels(selection.is_labeled)
@@ -153,7 +154,7 @@ fn Group.label_ends(self, edit selection: Selection) -> Run {
   run
 }
 
-fn Group.label(self, edit selection: Selection, run: Run, index: Int) {
+fn Chooser.label(self, edit selection: Selection, run: Run, index: Int) {
   proved require @is_paid_for(selection) and run.is_between_labels(selection.is_labeled)
   proved require every at in run.from..run.to { not selection.is_labeled[at] }
   proved require run.holds(index) and @cost(run, index) <= selection.spare_room
@@ -166,7 +167,7 @@ fn Group.label(self, edit selection: Selection, run: Run, index: Int) {
 
 // Makes a stretch of a minor run, and takes the cost of its new label from that and from each
 // stretch around it. Returns the new stretch's index.
-fn Group.charge_stretches(self, edit stretches: List<Stretch>, run: Run, index: Int) -> Size? {
+fn Chooser.charge_stretches(self, edit stretches: List<Stretch>, run: Run, index: Int) -> Size? {
   if @rank is :major { return none }
   stretches.push(Stretch { spare_room: @spare_share(run), within: run.within })
 
@@ -182,7 +183,7 @@ fn Group.charge_stretches(self, edit stretches: List<Stretch>, run: Run, index: 
 
 // Of the labels that fit, returns the one that leaves the least on either side of it, by the sum of
 // the squares of those weights. That favors both large sections and central ones.
-fn Group.best_split(self, run: Run, budget: Int) -> Int? {
+fn Chooser.best_split(self, run: Run, budget: Int) -> Int? {
   claim if result is some(index) { run.holds(index) and @cost(run, index) <= budget }
 
   // A small minor section waits for any heavier, large one, whose share would pay for its label.
@@ -206,7 +207,7 @@ fn Group.best_split(self, run: Run, budget: Int) -> Int? {
 }
 
 // The greatest weight of a large section in the run, or 0 if it has none.
-fn Group.heaviest_large(self, run: Run) -> Weight {
+fn Chooser.heaviest_large(self, run: Run) -> Weight {
   var heaviest: Weight = 0
   for candidate in @candidates[run.from..run.to] {
     if candidate.weight > heaviest and @is_large(candidate) { heaviest = candidate.weight }
@@ -216,7 +217,7 @@ fn Group.heaviest_large(self, run: Run) -> Weight {
 }
 
 // How much more room than its one dot a run may take up when it's split.
-fn Group.budget(self, selection: Selection, run: Run) -> Int {
+fn Chooser.budget(self, selection: Selection, run: Run) -> Int {
   claim result <= selection.spare_room
 
   if @rank is :major { return selection.spare_room }
@@ -231,18 +232,18 @@ fn Group.budget(self, selection: Selection, run: Run) -> Int {
 }
 
 // What's left of a run's share after its one dot.
-fn Group.spare_share(self, run: Run) -> Int { max(@share_of(run.weight) - @dot_room, 0) }
+fn Chooser.spare_share(self, run: Run) -> Int { max(@share_of(run.weight) - @dot_room, 0) }
 
 // How much more room than its one dot a run would take up with a label at `index`.
-fn Group.cost(self, run: Run, index: Int) -> Int {
+fn Chooser.cost(self, run: Run, index: Int) -> Int {
   dot_above = if index > run.from { @dot_room } else { 0 }
   dot_below = if index < run.to - 1 { @dot_room } else { 0 }
   dot_above + @candidates[index].label_room + dot_below - @dot_room
 }
 
-fn Group.share_of(self, weight: Weight) -> Int { Int(weight * @room / @weight) }
+fn Chooser.share_of(self, weight: Weight) -> Int { Int(weight * @room / @weight) }
 
-fn Group.run(self, from: Int, to: Int, within: Size?) -> Run {
+fn Chooser.run(self, from: Int, to: Int, within: Size?) -> Run {
   Run { from, to, weight: @candidates[from..to].sum(each => each.weight), within }
 }
 
@@ -274,7 +275,7 @@ pub spec fn room_taken(
 }
 
 // The spare room is what the marks really leave, and no label has overdrawn it.
-spec fn Group.is_paid_for(self, selection: Selection) -> Bool {
+spec fn Chooser.is_paid_for(self, selection: Selection) -> Bool {
   selection.is_labeled.size == @candidates.size
     and selection.spare_room
       == @room - room_taken(@candidates, selection.is_labeled, @dot_room, @candidates.size)

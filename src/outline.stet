@@ -48,7 +48,7 @@ pub fn Outline.new(sections: [Section]) -> Outline {
   while groups.size < sources.size {
     invariant every source in sources { source.is_from(sections) }
     invariant every at, group in groups { group.parent == sources[at].parent }
-    invariant every group in groups { lead_to(group.entries, group.parent, sources) }
+    invariant every group in groups { link_to_children(group.entries, group.parent, sources) }
 
     source = sources[groups.size]
     var entries = List<Entry>(), first_item = source.first_item
@@ -212,7 +212,7 @@ spec fn Source.is_from(self, sections: [Section]) -> Bool {
     and @first_item == items_before(sections, @parent)
 }
 
-spec fn lead_to(entries: [Entry], parent: [Size], sources: [Source]) -> Bool {
+spec fn link_to_children(entries: [Entry], parent: [Size], sources: [Source]) -> Bool {
   every index, entry in entries {
     if entry.children is some(at) { at < sources.size and sources[at].parent == parent + [index] }
   }

@@ -114,14 +114,14 @@ pub fn Stops.step(self, item: Int, steps: i128, level: Level?) -> Int? {
     ahead = @count_before(@item_count, depth) - behind
     if ahead > 0 {
       stop = @nth(behind + Int(min(steps, ahead)) - 1, depth)
-      proof ranks_count_stops(self, item, stop, level, depth)
+      proof counts_give_steps(self, item, stop, level, depth)
       return stop
     }
   } else if steps < 0 {
     behind = @count_before(item, depth)
     if behind > 0 {
       stop = @nth(Int(max(behind + steps, 0)), depth)
-      proof ranks_count_stops(self, item, stop, level, depth)
+      proof counts_give_steps(self, item, stop, level, depth)
       return stop
     }
   }
@@ -147,12 +147,12 @@ pub fn Stops.at_or_before(self, item: Int, level: Level) -> Int? {
 // How many of a level's stops come before an item.
 fn Stops.count_before(self, item: Int, level: Size) -> Int {
   proved require level <= @layers().size
-  claim result == rank(@all, item, level)
+  claim result == stops_before(@all, item, level)
 
   var count = 0, levels_left = level
   while levels_left > 0 {
     invariant levels_left <= level
-      and count + rank(@all, item, levels_left) == rank(@all, item, level)
+      and count + stops_before(@all, item, levels_left) == stops_before(@all, item, level)
 
     layer = @layers()[levels_left - 1]
     proof search_counts(layer.items, item)
@@ -165,9 +165,9 @@ fn Stops.count_before(self, item: Int, level: Size) -> Int {
 
 // Returns the level's stop that has `n` others before it.
 fn Stops.nth(self, n: Int, level: Size) -> Int {
-  proved require level <= @layers().size and 0 <= n < rank(@all, @item_count, level)
+  proved require level <= @layers().size and 0 <= n < stops_before(@all, @item_count, level)
   claim 0 <= result < @item_count
-  claim rank(@all, result, level) == n and rank(@all, result + 1, level) == n + 1
+  claim stops_before(@all, result, level) == n and stops_before(@all, result + 1, level) == n + 1
 
   var low = 0, high = Int(@item_count)
   while high - low > 1 {
@@ -210,7 +210,7 @@ spec fn count_between(stops: [Stop], low: Int, high: Int, level: Level?) -> Int 
   stops.count(stop => low < stop.item < high and is_within(stop.level, level))
 }
 
-spec fn rank(stops: [Stop], item: Int, level: Int) -> Int {
+spec fn stops_before(stops: [Stop], item: Int, level: Int) -> Int {
   stops.count(stop => stop.item < item and stop.level <= level)
 }
 
@@ -223,7 +223,8 @@ spec fn are_in_order(stops: [Stop]) -> Bool {
 // Whether they're the items of the stops that are deeper than `outer`, and no deeper than `level`.
 spec fn has_levels(items: [Size], stops: [Stop], outer: Int, level: Int) -> Bool {
   every item: Int {
-    items.count(each => each < item) == rank(stops, item, level) - rank(stops, item, outer)
+    items.count(each => each < item)
+      == stops_before(stops, item, level) - stops_before(stops, item, outer)
   }
 }
 
@@ -264,22 +265,23 @@ proof fn search_counts(items: [Size], item: Int) {
 
 proof fn no_item_has_two(stops: [Stop], item: Int, level: Int) {
   require are_in_order(stops)
-  claim rank(stops, item + 1, level) <= rank(stops, item, level) + 1
+  claim stops_before(stops, item + 1, level) <= stops_before(stops, item, level) + 1
 }
 
 // What counting stops says about the way from one item to another.
-proof fn ranks_count_stops(stops: Stops, from: Int, to: Int, level: Level?, depth: Int) {
+proof fn counts_give_steps(stops: Stops, from: Int, to: Int, level: Level?, depth: Int) {
   require every stop in stops.all { is_within(stop.level, level) == (stop.level <= depth) }
 
   spec (all, low, high) = (stops.all, min(from, to), max(from, to))
-  claim rank(all, low, depth) <= rank(all, high, depth)
-  claim rank(all, low + 1, depth) <= rank(all, high + 1, depth)
+  claim stops_before(all, low, depth) <= stops_before(all, high, depth)
+  claim stops_before(all, low + 1, depth) <= stops_before(all, high + 1, depth)
   claim if low < high {
-    count_between(all, low, high, level) == rank(all, high, depth) - rank(all, low + 1, depth)
+    count_between(all, low, high, level)
+      == stops_before(all, high, depth) - stops_before(all, low + 1, depth)
   }
 
-  claim stops.has(to, level) == (rank(all, to + 1, depth) > rank(all, to, depth))
+  claim stops.has(to, level) == (stops_before(all, to + 1, depth) > stops_before(all, to, depth))
   claim stops.has_beyond(to, 1, level)
-    == (rank(all, stops.item_count, depth) > rank(all, to + 1, depth))
-  claim stops.has_beyond(to, -1, level) == (rank(all, to, depth) > 0)
+    == (stops_before(all, stops.item_count, depth) > stops_before(all, to + 1, depth))
+  claim stops.has_beyond(to, -1, level) == (stops_before(all, to, depth) > 0)
 }
