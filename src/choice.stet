@@ -1,9 +1,8 @@
 // Chooses which of a group of sibling sections get a label. Each run of the others costs one dot.
-import ./spacing { Weight, fits_in_share }
+import ./runs { Candidate }
+import ./shares { Shares }
+import ./spacing { Weight }
 import ./units { Length }
-
-// `label_room` includes the gap below the label.
-pub data Candidate { label_room: Size, weight: Weight } where weight > 0
 
 // A major label may take room from anywhere on the rail. A minor one has to fit, along with the
 // marks already there, in the share of the run that it splits and of each run that this came from,
@@ -28,10 +27,10 @@ pub fn choose_labels(
     every is_labeled in result { is_labeled }
   }
 
-  weight = candidates.sum(each => each.weight)
-  has_large = rank is :minor
-    and candidates.any(each => fits_in_share(each.label_room, each.weight, room, weight))
-  chooser = Chooser { candidates, room, dot_room, rank, weight, has_large }
+  shares = Shares { room, total: candidates.sum(each => each.weight) }
+  has_large =
+    rank is :minor and candidates.any(each => shares.is_large(each.label_room, each.weight))
+  chooser = Chooser { candidates, room, dot_room, rank, shares, has_large }
   if chooser.all_labels_fit() { List.filled(candidates.size, true) } else { chooser.thin_out() }
 }
 
@@ -41,11 +40,11 @@ type Chooser {
   room: Length,
   dot_room: Size,
   rank: Rank,
-  weight: Weight,
+  shares: Shares,
   // Whether any is a large minor section. If not, no run has to be searched for one.
   has_large: Bool,
 }
-  claim @weight == @candidates.sum(each => each.weight)
+  claim @shares.room == @room and @shares.total == @candidates.sum(each => each.weight)
 
 // The candidates in `from..to`, none of which has a label yet. `within` is the index of the
 // innermost stretch that has to pay for their labels.
@@ -59,18 +58,16 @@ type Stretch { spare_room: Int, within: Size? }
 type Selection { is_labeled: List<Bool>, spare_room: Int, stretches: List<Stretch> = [] }
 
 fn Chooser.all_labels_fit(self) -> Bool {
-  claim if result { @candidates.sum(each => each.label_room) <= @room } by {
-    shares_fit(@candidates, @room, @weight)
-  }
+  claim if result { @candidates.sum(each => each.label_room) <= @room }
 
   match @rank {
     :major => @candidates.sum(each => each.label_room) <= @room
-    :minor => @candidates.all(each => @is_large(each))
+    :minor => @shares.are_all_large(@candidates)
   }
 }
 
 fn Chooser.is_large(self, candidate: Candidate) -> Bool {
-  fits_in_share(candidate.label_room, candidate.weight, @room, @weight)
+  @shares.is_large(candidate.label_room, candidate.weight)
 }
 
 // Starts with one dot for everything, and keeps splitting the heaviest run with a label.
@@ -232,7 +229,7 @@ fn Chooser.budget(self, selection: Selection, run: Run) -> Int {
 }
 
 // What's left of a run's share after its one dot.
-fn Chooser.spare_share(self, run: Run) -> Int { max(@share_of(run.weight) - @dot_room, 0) }
+fn Chooser.spare_share(self, run: Run) -> Int { max(@shares.of(run.weight) - @dot_room, 0) }
 
 // How much more room than its one dot a run would take up with a label at `index`.
 fn Chooser.cost(self, run: Run, index: Int) -> Int {
@@ -240,8 +237,6 @@ fn Chooser.cost(self, run: Run, index: Int) -> Int {
   dot_below = if index < run.to - 1 { @dot_room } else { 0 }
   dot_above + @candidates[index].label_room + dot_below - @dot_room
 }
-
-fn Chooser.share_of(self, weight: Weight) -> Int { Int(weight * @room / @weight) }
 
 fn Chooser.run(self, from: Int, to: Int, within: Size?) -> Run {
   Run { from, to, weight: @candidates[from..to].sum(each => each.weight), within }
@@ -308,15 +303,4 @@ proof fn no_labels_take_one_dot(
 ) {
   require 0 < count <= candidates.size == is_labeled.size, not is_labeled.has(true)
   claim room_taken(candidates, is_labeled, dot_room, count) == dot_room
-}
-
-// Labels that each fit in their own share fit in the sum of those shares.
-proof fn shares_fit(candidates: [Candidate], room: Int, weight: Int) {
-  require room >= 0
-  claim if weight > 0
-      and every each in candidates { weight * each.label_room <= each.weight * room } {
-    candidates.sum(each => each.label_room) * weight <= candidates.sum(each => each.weight) * room
-  }
-
-  if not candidates.is_empty() { shares_fit(candidates[..candidates.size - 1], room, weight) }
 }

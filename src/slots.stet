@@ -1,9 +1,9 @@
 // Plans one group of sibling sections: which marks it gets, and how much of the rail each one has.
-import ./choice { Candidate, Rank, choose_labels, room_taken }
+import ./choice { Rank, choose_labels, room_taken }
+import ./runs { Candidate }
 import ./section { Section, items_in }
-import ./spacing {
-  Demand, Percent, Weight, blended_weights, fits_in_share, share_out, share_out_by_crowd,
-}
+import ./shares { share_out_by_crowd }
+import ./spacing { Demand, Percent, Weight, blended_weights, share_out }
 import ./stops { Level }
 import ./units { Extent, Length }
 
@@ -42,19 +42,10 @@ pub fn plan_group(sections: [Section], room: Length, style: Style, rank: Rank) -
   prove demands.sum(demand => demand.minimum) <= room  // So share_out can't refuse them.
   lengths = match rank {
     :major => share_out(room, demands)
-    :minor => share_out_by_crowd(room, demands, find_crowds(slots, room, style))
+    :minor => share_out_by_crowd(room, demands, slots.map(slot => slot.is_labeled))
   }
 
   Plan { slots, lengths }
-}
-
-// Returns, for each slot, whether it's in a crowd. They all are, except the labels that fit in
-// their own share.
-fn find_crowds(slots: [Slot], room: Length, style: Style) -> List<Bool> {
-  total = slots.sum(slot => slot.weight)
-  slots.map(slot => {
-    not (slot.is_labeled and fits_in_share(slot.mark_size + style.gap, slot.weight, room, total))
-  })
 }
 
 // An empty section has no first item for a touch to land on, so it gets no mark and no room.

@@ -71,55 +71,6 @@ pub fn share_out(room: Length, demands: [Demand]) -> List<Int> {
   lengths
 }
 
-// As `share_out`, but each crowd of neighbors first gets one share, which it then divides. So the
-// minimums in a crowd are paid for by the rest of that crowd, and not by everyone.
-pub fn share_out_by_crowd(room: Length, demands: [Demand], is_in_crowd: [Bool]) -> List<Int> {
-  proved require not demands.is_empty() and demands.sum(demand => demand.minimum) <= room
-  proved require is_in_crowd.size == demands.size
-  claim result.size == demands.size and result.sum() == room
-  claim every i, demand in demands { result[i] >= demand.minimum }
-
-  // Pool i has the demands from bounds[i] up to bounds[i + 1]. One that's in no crowd is by itself.
-  var pools = List<Demand>(), bounds: List<Int> = [0]
-  for at in 0..demands.size {
-    invariant are_pools_of(pools, demands, bounds) and bounds[pools.size] <= at
-    invariant at < demands.size or bounds[pools.size] == at
-    invariant pools.sum(pool => pool.minimum)
-      == demands[..bounds[pools.size]].sum(each => each.minimum)
-
-    next = at + 1
-    if next < demands.size and is_in_crowd[at] and is_in_crowd[next] { continue }
-    members = demands[bounds[pools.size]..next]
-    pools.push(Demand {
-      minimum: members.sum(each => each.minimum),
-      weight: members.sum(each => each.weight),
-    })
-
-    bounds.push(next)
-  }
-
-  // So share_out can't refuse them.
-  prove not pools.is_empty() and pools.sum(pool => pool.minimum) <= room
-  pool_rooms = share_out(room, pools)
-
-  var lengths = List<Int>()
-  for at, pool_room in pool_rooms {
-    invariant lengths.size == bounds[at] and lengths.sum() == pool_rooms[..at].sum()
-    invariant every i, length in lengths { length >= demands[i].minimum }
-
-    members = demands[bounds[at]..bounds[at + 1]]
-    prove not members.is_empty() and members.sum(each => each.minimum) <= pool_room  // Nor these.
-    lengths.append(share_out(pool_room, members))
-  }
-
-  lengths
-}
-
-// Whether `size` fits in the share that `weight` gets, when `room` is divided among `total`.
-pub fn fits_in_share(size: Size, weight: Weight, room: Length, total: Weight) -> Bool {
-  total * size <= weight * room
-}
-
 fn most_cramped_first(demands: [Demand]) -> List<Int> {
   claim is_permutation(result, range_list(0, demands.size))
   claim every index in result { 0 <= index < demands.size }
@@ -142,13 +93,6 @@ spec fn weight_of(demands: [Demand], indexes: [Int]) -> Int {
 
 spec fn minimum_of(demands: [Demand], indexes: [Int]) -> Int {
   indexes.sum(index => if demands.get(index) is some(demand) { demand.minimum } else { 0 })
-}
-
-spec fn are_pools_of(pools: [Demand], demands: [Demand], bounds: [Int]) -> Bool {
-  bounds.size == pools.size + 1 and bounds[0] == 0 and every i, pool in pools {
-    0 <= bounds[i] < bounds[i + 1] <= demands.size
-      and pool.minimum == demands[bounds[i]..bounds[i + 1]].sum(each => each.minimum)
-  }
 }
 
 // Whether the demand's share is at least its minimum, when `room` is divided among `weight`.

@@ -17,18 +17,6 @@ test "paying for one minimum can bring another section down to its own" {
   expect spaced(100, [78, 21, 1], 100, 20) == [60, 20, 20]
 }
 
-test "a crowd pays for its own minimums, as far as it can" {
-  demands = [66, 1, 33].map(weight => Demand { minimum: 10, weight })
-  expect share_out(100, demands) == [60, 10, 30]
-  expect share_out_by_crowd(100, demands, [false, true, true]) == [66, 10, 24]
-  expect share_out_by_crowd(40, demands, [false, true, true]) == [20, 10, 10]
-}
-
-test "a size fits in a share that's exactly enough, and not in one that's a fraction short" {
-  expect fits_in_share(14, 7, 48, 24)
-  expect not fits_in_share(14, 7, 47, 24)
-}
-
 test "odd pixels are spread evenly" {
   expect spaced(9, [5, 5, 5, 5, 5, 5], 0, 1) == [1, 2, 1, 2, 1, 2]
 }
