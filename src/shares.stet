@@ -1,15 +1,28 @@
 // Keeps small minor sections to their share of the rail, so that they can't squeeze a large one.
-import ./runs { Candidate }
+// Majors have no such rule, and use nothing here.
+//
+// A section's *share* is the part of its siblings' room that its weight would give it, and it's
+// *large* if that's enough for its label. src/slots.stet plans each group of minors in two stages:
+//
+// 1. src/choice.stet chooses the labels. A *run* is some neighbors that have no label, and so share
+//    a dot. All the siblings begin as one run, and each new label splits a run in two. A `Ledger`
+//    allows a label only if the marks still fit in the share of each run that was split to reach
+//    it.
+// 2. `share_out_by_crowd` divides the room. A *crowd* is all the marks between one large section's
+//    label and the next, which are the dots of the runs that are left and the labels of small
+//    sections. Each crowd is a *pool*, and so is each large label by itself. Each pool gets one
+//    share, and then its marks divide that, both by `share_out` in src/spacing.stet.
+import ./runs { Candidate, Run }
 import ./spacing { Demand, Weight, share_out }
 import ./units { Length }
 
 // The room that some siblings divide, and their total weight.
 pub data Shares { room: Length, total: Weight }
 
-pub fn Shares.of(self, weight: Weight) -> Int { Int(weight * @room / @total) }
+fn Shares.of(self, weight: Weight) -> Int { Int(weight * @room / @total) }
 
 // Whether a section's own share is enough for its label. Exactly enough counts.
-pub fn Shares.is_large(self, label_room: Size, weight: Weight) -> Bool {
+fn Shares.is_large(self, label_room: Size, weight: Weight) -> Bool {
   @total * label_room <= weight * @room
 }
 
@@ -20,6 +33,79 @@ pub fn Shares.are_all_large(self, candidates: [Candidate]) -> Bool {
   }
 
   candidates.all(each => @is_large(each.label_room, each.weight))
+}
+
+// What the labels that have been chosen so far have left of the shares.
+pub type Ledger {
+  shares: Shares,
+  dot_room: Size,
+  // Whether any sibling is large. If not, no run has to be searched for one.
+  has_large: Bool,
+  // There's one for each run that has been split.
+  accounts: List<Account>,
+  // For each run, by its `from`, the account of the run that it was split from.
+  parents: List<Size?>,
+}
+
+// How much of a split run's share its marks have left, and the account of the run that it came
+// from.
+type Account { spare_room: Int, parent: Size? }
+
+pub fn Ledger.new(shares: Shares, candidates: [Candidate], dot_room: Size) -> Ledger {
+  Ledger {
+    shares,
+    dot_room,
+    has_large: candidates.any(each => shares.is_large(each.label_room, each.weight)),
+    accounts: [],
+    parents: List.filled(candidates.size + 1, none),  // An empty run may begin at the very end.
+  }
+}
+
+// How much more room than its one dot a run may take up when it's split.
+pub fn Ledger.allowance(self, run: Run) -> Int {
+  var allowance = @spare_share(run), payer = @parents[run.from]
+  while payer is some(at) {
+    allowance = min(allowance, @accounts[at].spare_room)
+    payer = @accounts[at].parent
+  }
+
+  allowance
+}
+
+// Opens an account for a run that a label at `index` splits, and takes the label's cost from that
+// and from the account of each run that it came from.
+pub fn Ledger.charge(edit self, run: Run, index: Int, cost: Int) {
+  var payer: Size? = @accounts.size
+  @accounts.push(Account { spare_room: @spare_share(run), parent: @parents[run.from] })
+  @parents[run.from] = payer
+  @parents[index + 1] = payer
+
+  while payer is some(at) {
+    @accounts[at].spare_room -= cost
+    payer = @accounts[at].parent
+  }
+}
+
+// What's left of a run's share after its one dot.
+fn Ledger.spare_share(self, run: Run) -> Int { max(@shares.of(run.weight) - @dot_room, 0) }
+
+// The greatest weight of a large section among a run's members, or 0 if none is large.
+pub fn Ledger.heaviest_large(self, members: [Candidate]) -> Weight {
+  if not @has_large { return 0 }
+
+  var heaviest: Weight = 0
+  for member in members {
+    if member.weight > heaviest and @shares.is_large(member.label_room, member.weight) {
+      heaviest = member.weight
+    }
+  }
+
+  heaviest
+}
+
+// A small section waits for any heavier, large one in its run, whose share would pay for its label.
+pub fn Ledger.has_to_wait(self, member: Candidate, heaviest_large: Weight) -> Bool {
+  member.weight < heaviest_large and not @shares.is_large(member.label_room, member.weight)
 }
 
 // As `share_out`, for a demand from each mark, but each crowd first gets one share, which it then

@@ -107,7 +107,7 @@ fn main() {
   wide = uneven_sections(1_000_000)
   for length in [800, 5_000_000, longest_rail] { check("a million siblings", wide, length) }
 
-  // Minor labels are paid for by each stretch around them, which takes more work.
+  // Minor labels are paid for by each run that was split to reach them, which takes more work.
   one_parent = [Section.group("all", 14, wide)]
   for length in [800, 5_000_000] { check("a million minor siblings", one_parent, length) }
 

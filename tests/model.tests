@@ -58,24 +58,21 @@ fn Group.mark_room(self, has_label: [Bool], span: Span) -> Int {
   @style.gap + if has_label[span.from] { @sections[span.from].label_size } else { @style.dot_size }
 }
 
-fn Group.room_used(self, has_label: [Bool], stretch: Span) -> Int {
+fn Group.room_used(self, has_label: [Bool], within: Span) -> Int {
   spans_of(has_label)
-    .filter(span => stretch.from <= span.from < stretch.to)
+    .filter(span => within.from <= span.from < within.to)
     .sum(span => @mark_room(has_label, span))
 }
 
-// Whether one more label leaves the marks within the room, and each stretch around it within its
-// share.
-fn Group.can_add(self, has_label: [Bool], at: Int, stretches: [Span]) -> Bool {
+// Whether one more label leaves the marks within the room, and each run that was split to reach
+// it within its share.
+fn Group.can_add(self, has_label: [Bool], at: Int, split_runs: [Span]) -> Bool {
   with_it = List.filled_by(has_label.size, index => has_label[index] or index == at)
   @room_used(with_it, @whole()) <= @room
     and (@is_major
-      or stretches
-        .filter(stretch => stretch.from <= at < stretch.to)
-        .all(
-          stretch => @room_used(with_it, stretch)
-            <= max(@share(stretch), @style.dot_size + @style.gap)
-        ))
+      or split_runs
+        .filter(run => run.from <= at < run.to)
+        .all(run => @room_used(with_it, run) <= max(@share(run), @style.dot_size + @style.gap)))
 }
 
 fn Group.labels(self) -> List<Bool> {
@@ -89,7 +86,7 @@ fn Group.labels(self) -> List<Bool> {
 
   if all_fit { return all }
 
-  var has_label = List.filled(count, false), stretches = List<Span>()
+  var has_label = List.filled(count, false), split_runs = List<Span>()
   if @is_major {
     for end in [0, count - 1] {
       if @can_add(has_label, end, []) { has_label[end] = true }
@@ -109,10 +106,10 @@ fn Group.labels(self) -> List<Bool> {
 
     fitting = List
       .filled_by(run.to - run.from, at => run.from + at)
-      .filter(at => @can_add(has_label, at, stretches + [run]) and not @has_to_wait(at, run))
+      .filter(at => @can_add(has_label, at, split_runs + [run]) and not @has_to_wait(at, run))
     if fitting.min_by(at => @left_beside(run, at)) is some(best) {
       has_label[best] = true
-      stretches.push(run)
+      split_runs.push(run)
       was_split = true
     } else {
       passed_over.push(run)
