@@ -139,9 +139,19 @@ pub fn Stops.at_or_before(self, item: Int, level: Level) -> Int? {
     if other <= item and @has(other, level) { result is some(stop) and stop >= other }
   }
 
+  // It's the latest of each layer's own nearest, or -1 until one is found.
   depth = min(level, @layers().size)
-  passed = @count_before(item + 1, depth)
-  if passed > 0 { @nth(passed - 1, depth) } else { none }
+  var nearest = -1, levels_left = depth
+  while levels_left > 0 {
+    invariant levels_left <= depth and is_nearest(nearest, item, @all, levels_left, depth)
+
+    layer = @layers()[levels_left - 1]
+    passed = layer.items.partition_point(stop => stop <= item)
+    if passed > 0 { nearest = max(nearest, layer.items[passed - 1]) }
+    levels_left = layer.outer
+  }
+
+  if nearest >= 0 { nearest } else { none }
 }
 
 // How many of a level's stops come before an item.
@@ -226,6 +236,17 @@ spec fn has_levels(items: [Size], stops: [Stop], outer: Int, level: Int) -> Bool
     items.count(each => each < item)
       == stops_before(stops, item, level) - stops_before(stops, item, outer)
   }
+}
+
+// Whether it's the last at or before the item, of the stops that are deeper than `outer` and no
+// deeper than `level`. If there's none, that's -1.
+spec fn is_nearest(nearest: Int, item: Int, stops: [Stop], outer: Int, level: Int) -> Bool {
+  (nearest == -1
+      or (nearest <= item
+        and any stop in stops { stop.item == nearest and outer < stop.level <= level }))
+    and every stop in stops {
+      if stop.item <= item and outer < stop.level <= level { stop.item <= nearest }
+    }
 }
 
 spec fn Layer.is_for(self, level: Int, stops: [Stop]) -> Bool {
