@@ -90,6 +90,7 @@ pub fn lay_out(sections: [Section], length: Length, style: Style = Style {}) -> 
     outline: all_sections,
   }
 
+  prove rail.keeps_marks_apart(style.gap)
   prove rail.snaps_to(style.snap_level)
   proof marks_are_on_stops(rail, style.snap_level)
   rail

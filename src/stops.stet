@@ -146,6 +146,7 @@ pub fn Stops.at_or_before(self, item: Int, level: Level) -> Int? {
     invariant levels_left <= depth and is_nearest(nearest, item, @all, levels_left, depth)
 
     layer = @layers()[levels_left - 1]
+    proof layer_has_its_stops(layer, levels_left, @all)
     passed = layer.items.partition_point(stop => stop <= item)
     if passed > 0 { nearest = max(nearest, layer.items[passed - 1]) }
     levels_left = layer.outer
@@ -282,6 +283,25 @@ proof fn search_counts(items: [Size], item: Int) {
       items.count(each => each < item) == at
     }
   }
+}
+
+proof fn layer_has_its_stops(layer: Layer, level: Int, stops: [Stop]) {
+  require layer.is_for(level, stops)
+  claim every item: Int {
+    (any each in layer.items { each == item })
+      == any stop in stops { stop.item == item and layer.outer < stop.level <= level }
+  } by {
+    counts_show_item(layer.items, stops, item, layer.outer, level)
+  }
+}
+
+proof fn counts_show_item(items: [Size], stops: [Stop], item: Int, outer: Int, level: Int) {
+  require outer <= level
+  claim (any each in items { each == item })
+    == (items.count(each => each < item + 1) > items.count(each => each < item))
+  claim (any stop in stops { stop.item == item and outer < stop.level <= level })
+    == (stops_before(stops, item + 1, level) - stops_before(stops, item + 1, outer)
+      > stops_before(stops, item, level) - stops_before(stops, item, outer))
 }
 
 proof fn no_item_has_two(stops: [Stop], item: Int, level: Int) {
