@@ -95,6 +95,7 @@ fn Chooser.split_runs(
 
   var waiting = Heap.of(runs, is_split_sooner), passed_over = List<Run>()
   while waiting.pop(is_split_sooner) is some(run) {
+    // The marks so far fit in the room.
     invariant @is_paid_for(selection)
 
     // Each waiting run is a whole omitted run, so `cost` counts its dots rightly.

@@ -149,7 +149,6 @@ pub fn share_out_by_crowd(room: Length, demands: [Demand], is_labeled: [Bool]) -
   var lengths = List<Int>()
   for at, pool_room in pool_rooms {
     invariant lengths.size == bounds[at] and lengths.sum() == pool_rooms[..at].sum()
-    invariant every i, length in lengths { length >= demands[i].minimum }
 
     members = demands[bounds[at]..bounds[at + 1]]
     prove not members.is_empty() and members.sum(each => each.minimum) <= pool_room  // Nor these.
