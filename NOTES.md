@@ -16,7 +16,6 @@
 
 ## Other rules
 Marks:
-- A section holds either items or other sections. Top-level labels are major, and all the others are minor.
 - An empty section has no mark and no room, but still has its index in a path.
 - Spacing is blended among siblings. A section's children divide the room below its label, in the same column.
 - A major label may bend the spacing, even where that leaves nothing to blend. A tiny year keeps its label at the cost of a huge year's room.
@@ -33,7 +32,5 @@ Touches and lookups:
 
 Drags:
 - All of a move's travel counts at the distance where it ends, so moving only sideways never moves the list. Changing sides within the section zone keeps the tally.
-- When a finger comes back from fine control or the section zone, the list waits until the finger has caught up with it. So that finger can cross a label without landing on its section.
 - Just off the rail, unless that's in the section zone, a drag moves at half of the section's average speed on it. A parent's label counts as part of the first mark below it. The speed keeps halving with distance, down to single items.
-- A section reach that's at most `near` is allowed, and makes no zone.
 - After a step, fine control starts from the middle of that item. A step with no stop to go to changes nothing, not even how far fine control has got through an item.

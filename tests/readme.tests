@@ -1,4 +1,5 @@
 // The defaults that README.md lists, and the answers for its list of years and months.
+// test/readme.sh runs its examples.
 import indexrail { FineControl, Section, Style, lay_out }
 import ./helpers { items_at, picture, rail_of }
 
@@ -26,7 +27,7 @@ fn readme_years() -> List<Section> {
   ]
 }
 
-test "the README's example" {
+test "the README's list is dragged on, looked up, stepped through and snapped as it says" {
   years = readme_years()
   rail = rail_of(years, 160)
   expect picture(rail) == "2025@0 •@18 Dec@26 2026@40 Jan@58 •@123 Mar@133 •@149"
