@@ -120,6 +120,8 @@ pub fn share_out_by_crowd(room: Length, demands: [Demand], is_labeled: [Bool]) -
 
   // Pool i has the demands from bounds[i] up to bounds[i + 1].
   var pools = List<Demand>(), bounds: List<Int> = [0]
+  pools.reserve(demands.size)
+  bounds.reserve(demands.size)
   for at in 0..demands.size {
     invariant are_pools_of(pools, demands, bounds) and bounds[pools.size] <= at
     invariant at < demands.size or bounds[pools.size] == at
@@ -147,6 +149,7 @@ pub fn share_out_by_crowd(room: Length, demands: [Demand], is_labeled: [Bool]) -
   pool_rooms = share_out(room, pools)
 
   var lengths = List<Int>()
+  lengths.reserve(demands.size)
   for at, pool_room in pool_rooms {
     invariant lengths.size == bounds[at] and lengths.sum() == pool_rooms[..at].sum()
 
