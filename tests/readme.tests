@@ -1,7 +1,9 @@
-// The defaults that README.md lists, and the answers for its list of years and months.
+// The defaults that README.md lists, the answers for its two lists, and what it says of them.
 // test/readme.sh runs its examples.
-import indexrail { FineControl, Section, Style, lay_out }
+import indexrail { FineControl, Length, Section, Style, lay_out }
 import ./helpers { items_at, picture, rail_of }
+
+const page: Str = embed "../README.md"
 
 test "the defaults are those that the README lists" {
   expect Style {} == Style { proportional_percent: 50, dot_size: 4, gap: 4, snap_level: none }
@@ -13,6 +15,36 @@ test "the defaults are those that the README lists" {
     section_travel: 12,
     level: none,
   }
+}
+
+fn readme_letters() -> List<Section> {
+  [Section("A", 12, 60), Section("B", 12, 5), Section("C", 12, 8), Section("D", 12, 300)]
+}
+
+test "the README's letters have a dot for B alone on a rail of 60" {
+  rail = rail_of(readme_letters(), 60)
+  expect picture(rail) == "A@0 •@16 C@24 D@40"
+  expect rail.marks[1].first_item == 60 and rail.marks[1].item_count == 5
+  expect rail.item_at(24) == 65
+}
+
+test "the README's letters have one dot for B and C on a rail of 55" {
+  rail = rail_of(readme_letters(), 55)
+  expect picture(rail) == "A@0 •@19 D@30"
+  expect rail.marks[1].first_item == 60 and rail.marks[1].item_count == 13
+}
+
+// The letters that have no label on a rail of this length, as in "B or C".
+fn unlabeled_letters(length: Length) -> Text {
+  rail = rail_of(readme_letters(), length)
+  readme_letters()
+    .map(letter => letter.name)
+    .filter(name => not rail.marks.any(mark => mark.kind == :label(name)))
+    .join(" or ")
+}
+
+test "the README says which letters its first dot stands for" {
+  expect page.contains("There's no room here for {unlabeled_letters(60)}, so")
 }
 
 fn readme_years() -> List<Section> {
