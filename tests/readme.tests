@@ -94,3 +94,47 @@ test "the README's list keeps all its marks at a snap level that's as deep as it
   expect picture(rail) == "2025@0 •@18 Dec@26 2026@40 Jan@58 •@123 Mar@133 •@149"
   expect items_at(rail, [30, 150]) == [3, 50_062]
 }
+
+// The page's sentences, without their periods. Headings and code blocks are left out.
+fn sentences() -> List<Str> {
+  var found = List<Str>(), in_block = false
+  for line in page.lines() {
+    if line.starts_with("```") {
+      in_block = not in_block
+    } else if not in_block and not line.starts_with("#") {
+      for cell in line.trim_prefix("- ").split_text(" | ") {
+        for sentence in cell.trim_suffix(".").split_text(". ") { found.push(sentence) }
+      }
+    }
+  }
+
+  found
+}
+
+// A month may be spelled out, and an "A" that begins a sentence is only an article.
+fn names_a_section(sentence: Str) -> Bool {
+  dates = readme_years() + readme_years().flat_map(year => year.children)
+  sentence.trim_prefix("A ").split_in(ascii_set(" ,'")).any(word => {
+    readme_letters().any(letter => word == letter.name)
+      or dates.any(date => word.starts_with(date.name))
+  })
+}
+
+// A new sentence about one of the examples' sections has to be added here, with its names and
+// numbers taken from the package.
+test "all that the README says of its examples' sections is what the package gives" {
+  snapping = rail_of(readme_years(), 160, Style { snap_level: 2 })
+  month = try (try snapping.sections_of(snapping.item_at(100))).last()
+  expect month.name == "Jan" and snapping.item_at(100) == month.first_item
+
+  expect sentences().filter(names_a_section).join("\n") == """
+    There's no room here for {unlabeled_letters(60)}, so a dot stands in for it
+    On a rail of 55 there's no room for {unlabeled_letters(55)}, so one dot stands for both
+    For the list above, `lay_out(years, 160, Style \{ snap_level: 2 })` snaps to months, so a touch at 100 leads to January's first item, {month.first_item}, and not to one partway through the month
+    """
+}
+
+test "the README's first output is that of the letters that are tested here" {
+  marks = picture(rail_of(readme_letters(), 60)).replace(" ", "\n").replace("@", " at ")
+  expect page.contains("```text\n{marks}\n")
+}
