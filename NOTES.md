@@ -13,6 +13,7 @@
 10. No touch, lookup or step goes through all the sections, and nor does a move of any length in the section zone. A move under fine control may visit each mark that it crosses. Starting a drag may visit every mark, and copy the stops of a list that's short enough to be a constant.
 11. A rail can be a `const` up to the limit in README.md, which is at least 20,000 sections.
 12. The depth that README.md calls safe is safe both in a web page and outside one, and is at least 1,000 levels.
+13. What README.md says of an example is what that example gives.
 
 ## Other rules
 Marks:

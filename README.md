@@ -38,7 +38,7 @@ scroll to item 0
 scroll to item 201
 ```
 
-The labels and dots are the rail's *marks*. There's no room here for B or C, so one dot stands for both. Touching a label always leads to the first item of its section, and the space below it scrolls through the rest.
+The labels and dots are the rail's *marks*. There's no room here for B, so a dot stands in for it. On a rail of 55 there's no room for B or C, so one dot stands for both. Touching a label always leads to the first item of its section, and the space below it scrolls through the rest.
 
 Positions and sizes are whole numbers, counted from 0 at the top of the rail. This page calls them pixels, but you can use any unit, such as terminal rows, and the defaults suit a phone's points. Items are numbered from 0 through the whole list. Lay the rail out again whenever the sections or its length change.
 
@@ -210,7 +210,7 @@ The proofs don't say which labels are shown when not all fit, whether any minor 
 - Touches, lookups, steps and moves in the zone don't go through all the sections.
 - No call panics or runs forever, including on the three huge lists under "Speed".
 - A depth of 1,000 levels fits on the stack. That's tested natively and as JavaScript in Node, and not in a real browser.
-- The defaults, the examples' output and the limit for a constant are as this page gives them.
+- The defaults, the examples' output and the limit for a constant are as this page gives them, and so is what it says of the examples' sections.
 
 ## What's checked at run time
 The package checks the ranges of the numbers that you pass, and any index or arithmetic that the compiler hasn't proved safe. A failed check panics.
