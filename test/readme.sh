@@ -46,6 +46,15 @@ with_option() {
   return 1
 }
 
+# Every option that the page shows has to build and run, wherever it's shown.
+inline_code '(^|[ (])[A-Z][A-Za-z]* [{]' < "$package/README.md" > "$scratch/options"
+broken=0
+while read -r call <&3; do
+  with_option "$call" > src/main.stet && stet run src/main.stet > /dev/null || broken=1
+done 3< "$scratch/options"
+[ -s "$scratch/options" ]
+[ "$broken" = 0 ]
+
 expect_last_line() {
   stet run src/main.stet > "$scratch/printed"
   tail -n 1 "$scratch/printed" > "$scratch/last"
