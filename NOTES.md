@@ -14,6 +14,7 @@
 11. A rail can be a `const` up to the limit in README.md, which is at least 20,000 sections.
 12. The depth that README.md calls safe is safe both in a web page and outside one, and is at least 1,000 levels.
 13. What README.md says of an example is what that example gives.
+14. A reader who adds an option to an example, just as README.md says to, gets a program that builds.
 
 ## Other rules
 Marks:

@@ -94,12 +94,14 @@ Pass each of a finger's moves to `drag.move_to`, with its position along the rai
 
 - **Near the rail,** the list goes to where the finger points. In a crowded section, 8 pixels may pass thousands of items.
 - **Farther out,** the finger has *fine control*. The list moves on from the item that's showing, and the farther out the finger is, the more slowly it goes. By default, from 240 pixels out it takes at least 8 pixels of travel to pass each item.
-- **In between,** you can add a *section zone*, where the list goes section by section. With `rail.start_drag(position, FineControl { section_reach: 120 })`, every 12 pixels of travel take one step while the finger is more than 40 and at most 120 pixels from the rail.
+- **In between,** you can add a *section zone*, where the list goes section by section. With a `section_reach` of 120, every 12 pixels of travel take one step while the finger is more than 40 and at most 120 pixels from the rail.
 
 A move that ends in the zone adds its travel to a tally. Each whole `section_travel` comes off the tally and takes one step, to the next stop going down or the previous going up. The list holds still between steps, and for a step with no stop to go to. A move that ends outside the zone clears the tally.
 
+To try the zone in the first example, add `FineControl` to its import, as in `import ui/indexrail { FineControl, Section, lay_out }`, and change `rail.start_drag(5)` to `rail.start_drag(5, FineControl { section_reach: 120 })`. If you then replace the move to 55 with moves to 17, 29 and 41 at a distance of 100, they lead to 60, 65 and 73, the first items of B, C and D.
+
 ## Snapping
-A rail can *snap* each touch to the beginning of its section. For the list above, `lay_out(years, 160, Style { snap_level: 2 })` snaps to months, so a touch at 100 leads to January's first item, 43, and not to one partway through the month. A snap level of 1 snaps to years.
+A rail can *snap* each touch to the beginning of its section. In the example of years and months, add `Style` to the import, as in `import ui/indexrail { Section, Style, lay_out }`, and change `lay_out(years, 160)` to `lay_out(years, 160, Style { snap_level: 2 })`. That snaps to months, so a touch at 100 leads to January's first item, 43, and not to one partway through the month. A snap level of 1 snaps to years.
 
 A touch goes back to the nearest stop of the snap level at or before the item that it would otherwise lead to, whether or not that section has a label. The last pixel and touches off either end don't snap.
 
@@ -124,7 +126,7 @@ Asking about an item that doesn't exist gives none.
 | `rail.start_drag(position, control)` | A `Drag` to keep until the finger lifts or the rail is laid out again. |
 | `drag.move_to(position, distance)` | The item to show after a move. |
 
-The arguments `level`, `style` and `control` are optional, and so is each field of the last two, as in `Style { gap: 2 }`.
+The arguments `level`, `style` and `control` are optional, and so is each field of the last two. To pass a `Style` or a `FineControl`, add its name to your import. For smaller gaps in the first example, write `import ui/indexrail { Section, Style, lay_out }` and `lay_out(letters, 60, Style { gap: 2 })`.
 
 | Field | Default | Meaning |
 |-|-|-|
@@ -210,7 +212,7 @@ The proofs don't say which labels are shown when not all fit, whether any minor 
 - Touches, lookups, steps and moves in the zone don't go through all the sections.
 - No call panics or runs forever, including on the three huge lists under "Speed".
 - A depth of 1,000 levels fits on the stack. That's tested natively and as JavaScript in Node, and not in a real browser.
-- The defaults, the examples' output and the limit for a constant are as this page gives them, and so is what it says of the examples' sections.
+- The defaults, the examples' output and the limit for a constant are as this page gives them, and so is what it says of the examples' sections. Each option that it shows builds when it's added to an example as the page says.
 
 ## What's checked at run time
 The package checks the ranges of the numbers that you pass, and any index or arithmetic that the compiler hasn't proved safe. A failed check panics.

@@ -1,7 +1,7 @@
 // The defaults that README.md lists, the answers for its two lists, and what it says of them.
 // test/readme.sh runs its examples.
 import indexrail { FineControl, Length, Section, Style, lay_out }
-import ./helpers { items_at, picture, rail_of }
+import ./helpers { items_along, items_at, picture, rail_of }
 
 const page: Str = embed "../README.md"
 
@@ -123,6 +123,11 @@ fn names_a_section(sentence: Str) -> Bool {
 // A new sentence about one of the examples' sections has to be added here, with its names and
 // numbers taken from the package.
 test "all that the README says of its examples' sections is what the package gives" {
+  rail = rail_of(readme_letters(), 60)
+  var drag = rail.start_drag(5, FineControl { section_reach: 120 })
+  stops = items_along(edit drag, [17, 29, 41], 100)
+  expect stops == [1, 2, 3].filter_map(at => rail.section_at([at])?.first_item)
+
   snapping = rail_of(readme_years(), 160, Style { snap_level: 2 })
   month = try (try snapping.sections_of(snapping.item_at(100))).last()
   expect month.name == "Jan" and snapping.item_at(100) == month.first_item
@@ -130,7 +135,8 @@ test "all that the README says of its examples' sections is what the package giv
   expect sentences().filter(names_a_section).join("\n") == """
     There's no room here for {unlabeled_letters(60)}, so a dot stands in for it
     On a rail of 55 there's no room for {unlabeled_letters(55)}, so one dot stands for both
-    For the list above, `lay_out(years, 160, Style \{ snap_level: 2 })` snaps to months, so a touch at 100 leads to January's first item, {month.first_item}, and not to one partway through the month
+    If you then replace the move to 55 with moves to 17, 29 and 41 at a distance of 100, they lead to {stops[0]}, {stops[1]} and {stops[2]}, the first items of B, C and D
+    That snaps to months, so a touch at 100 leads to January's first item, {month.first_item}, and not to one partway through the month
     """
 }
 
